@@ -14,7 +14,7 @@ pub table Specimen | label: Str   | flaw_count: Int {
 }
 
 // What each cell's store holds at first.
-pub const room_heat = 740
+pub const room_heat = 1500
 
 // A new slab is a patchwork that has just been quenched, and whose walls have yet to settle.
 const patch_count = 170

@@ -109,7 +109,7 @@ fn heading_to_try(cells: Cells, site: Site, luck: u32) -> Heading {
 
 // A cell's heat is shared at random among this many ways of shaking, and only one of them can turn
 // its magnet. With fewer, a few strokes would heat the slab until it forgot them.
-const heat_capacity = 20.0
+const heat_capacity = 40.0
 
 const whole_share = 1024
 type Share = Int where 0 <= it <= whole_share

@@ -1,0 +1,64 @@
+import shading { Vec2, vec2 }
+import test_tabs { css, open_tab, wait }
+import ./looking {
+  Hue, brightness, color_at, colors_along, hue_at, hue_of, look, open_bench, point_at,
+}
+import ./plane { center_of, sites_within }
+import ./rules/cell { Cell, Heading }
+import ./specimens { Specimen }
+
+with test_tabs
+
+// The middle of a round patch of such cells in the slab that the page starts with.
+fn find_patch(radius: F32, is_wanted: fn(Cell) -> Bool) -> Vec2 {
+  slab = Specimen.lodestone.cut(1)
+  for site in sites_within(vec2(64, 40), 36) {
+    if sites_within(center_of(site), radius).all(near => is_wanted(slab.cells[near])) {
+      return center_of(site)
+    }
+  }
+
+  panic("the slab has no such patch")
+}
+
+table hue_for(heading: Heading) -> Hue {
+  :east  => :green
+  :south => :blue
+  :west  => :purple
+  :north => :sky
+}
+
+test "domains, their needles, walls and flaws are drawn where they are" {
+  set_time_limit(2m)
+  tab = open_bench()
+  look(tab)
+  for heading in Heading.all {
+    at = find_patch(3.5, cell => cell == Cell { heading })
+    expect hue_at(tab, at) == hue_for(heading)
+
+    // A needle lies along its heading, so a line through it is brighter that way than across.
+    along = vec2(F32(heading.x), F32(heading.y))
+    beside = at + along.perpendicular() * 0.5
+    expect colors_along(tab, at, at + along * 2, 8).sum(brightness)
+      > colors_along(tab, beside, beside + along * 2, 8).sum(brightness) + 200
+  }
+
+  expect hue_at(tab, find_patch(1.5, cell => cell.matter == :flaw)) == :gray
+  expect colors_along(tab, vec2(40, 40), vec2(80, 40), 120).any(color => hue_of(color) == :white)
+}
+
+test "the picture comes back after the GPU is lost" {
+  set_time_limit(2m)
+  tab = open_bench()
+  look(tab)
+  tab.lose_gpu(missing_for: 1s)
+  wait(3s)
+  look(tab)
+  expect hue_at(tab, find_patch(1.5, cell => cell.matter == :flaw)) == :gray
+  expect colors_along(tab, vec2(10, 2), vec2(120, 2), 10).any(color => hue_of(color) == :green)
+}
+
+test "without a GPU, the page says what it needs" {
+  tab = open_tab("/")
+  expect tab.is_visible("This page needs WebGPU.")
+}

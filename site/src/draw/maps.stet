@@ -1,0 +1,133 @@
+// Textures with a pixel for each cell. A cell can flip several times between two frames, so these
+// are smoothed in time and space, and walls glide where they would flicker.
+import gpu
+import graphics { Fragment, Frame, Texture }
+import shading { Rgba, Vec2, rgba, transparent, vec2 }
+import ../plane { slab_size }
+import ../rules/cell { Heading, Matter }
+import ../rules/lattice { columns, rows, site_count }
+import ../rules/slab { Slab }
+
+pub data Maps {
+  // How much a cell has lately pointed east, south, west and north.
+  headings: Texture,
+  // The same, shared with its neighbors.
+  domains: Texture,
+  // Red is 1 in a flaw, and green in the crust. Blue is the cell's heat.
+  matter: Texture,
+  // Red is the heat, green is how far that's above the usual, and blue is its recent rise.
+  warmth: Texture,
+}
+
+// `seconds` is the time since the last frame.
+pub fn Maps.new(edit frame: Frame, slab: Slab, seconds: F32) -> Maps {
+  cells = gpu.Buffer.of(List.filled_by(site_count, site => pack(slab, site)))
+  headings = follow_headings(edit frame, cells, easing(seconds, 0.07))
+  heat =
+    follow_heat(edit frame, cells, usual_heat(slab), easing(seconds, 0.1), easing(seconds, 0.8))
+  matter = frame.render_to_texture(columns, rows, transparent, (edit pass) => {
+    pass.fill(pixel => {
+      cell = cell_under(pixel, cells)
+      shading.rgb(cell.is_made_of(:flaw), cell.is_made_of(:crust), cell.heat())
+    })
+  })
+
+  Maps { headings, domains: blur(edit frame, headings), matter, warmth: blur(edit frame, heat) }
+}
+
+// The median of a scattering of cells. Unlike the mean, one hot or cold spot doesn't move it.
+fn usual_heat(slab: Slab) -> F32 {
+  stride = 37
+  sample = List.filled_by(site_count / stride, k => slab.stores[k * stride]).sorted()
+  F32(sample[sample.size / 2])
+}
+
+// A cell as the GPU is sent it: two bits of heading, two of matter, and then its heat.
+type Packed { bits: u32 }
+
+// A texture's 16-bit floats go little higher, and a cell is white hot long before this.
+const most_heat_drawn = 30_000
+
+fn pack(slab: Slab, site: Int) -> u32 {
+  cell = slab.cells[site]
+  u32(Int(cell.heading) + Int(cell.matter) * 4 + min(slab.stores[site], most_heat_drawn) * 16)
+}
+
+fn cell_under(pixel: Fragment, cells: gpu.Buffer<u32>) -> Packed {
+  Packed { bits: cells.items()[pixel.row() * columns + pixel.column()] }
+}
+
+fn Packed.points(self, heading: Heading) -> F32 {
+  if @bits % 4 == u32(Int(heading)) { 1 } else { 0 }
+}
+
+fn Packed.is_made_of(self, matter: Matter) -> F32 {
+  if @bits / 4 % 4 == u32(Int(matter)) { 1 } else { 0 }
+}
+
+fn Packed.heat(self) -> F32 { F32(@bits / 16) }
+
+// How far to move toward a new value, so as to trail it by `lag` seconds at any frame rate.
+fn easing(seconds: F32, lag: F32) -> F32 { 1 - shading.exp(-seconds / lag) }
+
+fn follow_headings(edit frame: Frame, cells: gpu.Buffer<u32>, ease: F32) -> Texture {
+  frame.render_to_persistent_texture(0, columns, rows, (edit pass, last) => {
+    pass.fill_with_alpha(:replace, pixel => {
+      cell = cell_under(pixel, cells)
+      now = rgba(cell.points(:east), cell.points(:south), cell.points(:west), cell.points(:north))
+      before = last.load(pixel.column(), pixel.row())
+      if before == transparent { return now }
+
+      // A flaw has no heading of its own, so it takes after its neighbors.
+      if cell.is_made_of(:flaw) == 1 { return blurred_at(last, pixel) }
+      before.mix(now, ease)
+    })
+  })
+}
+
+// Alpha is the heat of a moment ago. It changes too slowly for a 16-bit float to follow.
+fn follow_heat(
+  edit frame: Frame,
+  cells: gpu.Buffer<u32>,
+  usual: F32,
+  quick: F32,
+  slow: F32,
+) -> Texture {
+  frame.render_to_persistent_texture(1, columns, rows, format: :rgba32_float, (edit pass, last) => {
+    pass.fill_with_alpha(:replace, pixel => {
+      heat = cell_under(pixel, cells).heat()
+      before = last.load(pixel.column(), pixel.row())
+      if before == transparent { return rgba(heat, 0, 0, heat) }
+      (now, earlier) = (shading.mix(before.r, heat, quick), shading.mix(before.a, heat, slow))
+      rgba(now, now - usual, now - earlier, earlier)
+    })
+  })
+}
+
+fn blur(edit frame: Frame, map: Texture) -> Texture {
+  frame.render_to_texture(columns, rows, transparent, (edit pass) => {
+    pass.fill_with_alpha(:replace, pixel => blurred_at(map, pixel))
+  })
+}
+
+fn blurred_at(map: Texture, pixel: Fragment) -> Rgba {
+  var sum = transparent
+  for down in -1..=1 {
+    for across in -1..=1 {
+      weight = F32((2 - across.abs()) * (2 - down.abs())) / 16
+      sum += map.load(pixel.column() + across, pixel.row() + down) * weight
+    }
+  }
+
+  sum
+}
+
+// A map's value at a place on the slab. Four samples round off the corners that one would leave.
+pub fn smooth_at(map: Texture, at: Vec2, spread: F32 = 0.45) -> Rgba {
+  (a, b) = (vec2(spread, spread * 0.4), vec2(-spread * 0.4, spread))
+  sum = map.sample((at + a) / slab_size)
+    + map.sample((at - a) / slab_size)
+    + map.sample((at + b) / slab_size)
+    + map.sample((at - b) / slab_size)
+  sum / 4
+}

@@ -1,0 +1,40 @@
+// Draws a frame, from the bench upward.
+import browser
+import graphics { Frame }
+import shading { Rgb, Vec2, black, exp, noise, rgb, smoothstep, vec2 }
+import ../plane { slab_size }
+import ../world { World }
+import ./iron
+import ./maps { Maps }
+import ./shapes { coverage, rounded_box }
+
+// `seconds` is the time since the last frame.
+pub fn draw(canvas: HTMLCanvasElement, world: World, seconds: F32) {
+  var frame = Frame.new(canvas)
+  camera = plane.camera(F32(frame.width) / F32(frame.height))
+  pixel_size = camera.size.y / F32(frame.height)
+  maps = Maps(edit frame, world.slab, seconds)
+
+  frame.render_to_screen(black, (edit pass) => {
+    pass.camera = camera
+    pass.fill(pixel => slab_on_bench(maps, pixel.position_2d(), pixel_size))
+  })
+}
+
+fn slab_on_bench(maps: Maps, at: Vec2, pixel_size: F32) -> Rgb {
+  from_middle = at - slab_size / 2
+  edge = rounded_box(from_middle, slab_size / 2, 1.2)
+  if edge > pixel_size { return bench_color(from_middle) }
+
+  bevel = rgb(0.2, 0.23, 0.28) * smoothstep(-0.45, 0, edge)
+  face = iron.color_at(maps, at, pixel_size) + bevel
+  face * coverage(edge, pixel_size)
+}
+
+fn bench_color(from_middle: Vec2) -> Rgb {
+  shadow = smoothstep(-2, 5, rounded_box(from_middle - vec2(0.6, 1.2), slab_size / 2, 2))
+  lamp = exp(-from_middle.length_squared() / 7000)
+  rgb(0.004, 0.005, 0.008) + rgb(0.014, 0.016, 0.023) * (
+    lamp * shadow * (0.85 + noise(from_middle * vec2(0.04, 1.3)) * 0.3)
+  )
+}

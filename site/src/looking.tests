@@ -1,0 +1,59 @@
+// Helpers for tests that look at the picture.
+import shading { Vec2 }
+import test_tabs { BrowserTab, TestColor, css, open_blank_tab, wait }
+import ./plane
+
+// The GPU is drawn in software, so the tab draws only when a test is about to look.
+pub fn open_bench() -> BrowserTab {
+  tab = open_blank_tab()
+  tab.add_gpu()
+  tab.resize(1000, 560)
+  tab.set_frame_rate(15)
+  tab.visit("/")
+  tab.set_gpu_drawing(false)
+  tab
+}
+
+pub fn look(tab: BrowserTab) {
+  tab.set_gpu_drawing(true)
+  wait(270ms)
+  tab.set_gpu_drawing(false)
+}
+
+// Turns a place on the bench into a place on the canvas.
+fn on_canvas(tab: BrowserTab, at: Vec2) -> (F64, F64) {
+  box = tab.bounding_box(css("canvas"))
+  camera = plane.camera(F32(box.width / box.height))
+  uv = (at - camera.top_left) / camera.size
+  (F64(uv.x) * box.width, F64(uv.y) * box.height)
+}
+
+pub fn color_at(tab: BrowserTab, at: Vec2) -> TestColor {
+  (x, y) = on_canvas(tab, at)
+  tab.color_at(css("canvas"), x, y)
+}
+
+pub fn colors_along(tab: BrowserTab, from: Vec2, to: Vec2, count: Size) -> List<TestColor> {
+  List.filled_by(count, k => color_at(tab, from.mix(to, F32(k) / F32(count))))
+}
+
+pub fn point_at(tab: BrowserTab, at: Vec2) {
+  (x, y) = on_canvas(tab, at)
+  tab.point_at(css("canvas"), x, y)
+}
+
+pub type Hue = white | gray | ember | green | sky | blue | purple
+
+pub fn hue_of(color: TestColor) -> Hue {
+  TestColor { r, g, b, .. } = color
+  if min(r, min(g, b)) > 170 { return :white }
+  if max(r, max(g, b)) - min(r, min(g, b)) < 25 { return :gray }
+  if r > g and r > b { return :ember }
+  if g > b { return :green }
+  if r > g + 15 { return :purple }
+  if g * 10 > b * 6 { :sky } else { :blue }
+}
+
+pub fn hue_at(tab: BrowserTab, at: Vec2) -> Hue { hue_of(color_at(tab, at)) }
+
+pub fn brightness(color: TestColor) -> Int { color.r + color.g + color.b }
