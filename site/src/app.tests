@@ -62,3 +62,17 @@ test "without a GPU, the page says what it needs" {
   tab = open_tab("/")
   expect tab.is_visible("This page needs WebGPU.")
 }
+
+test "the magnet follows a stroke with its white end first, and leaves a glowing trail" {
+  set_time_limit(2m)
+  tab = open_bench()
+  look(tab)
+  expect hue_at(tab, vec2(61, 84.6)) == :ember and hue_at(tab, vec2(67, 84.6)) == :white
+
+  looking.stroke(tab, vec2(110, 40), vec2(40, 40))
+  look(tab)
+  expect hue_at(tab, vec2(37, 40)) == :white and hue_at(tab, vec2(43, 40)) == :ember
+  expect hue_at(tab, vec2(61, 84.6)) != :ember
+  expect colors_along(tab, vec2(55, 40), vec2(95, 40), 20).count(color => hue_of(color) == :ember)
+    > 8
+}

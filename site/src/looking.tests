@@ -42,6 +42,16 @@ pub fn point_at(tab: BrowserTab, at: Vec2) {
   tab.point_at(css("canvas"), x, y)
 }
 
+// This takes a second, and leaves the pointer pressed.
+pub fn stroke(tab: BrowserTab, from: Vec2, to: Vec2) {
+  point_at(tab, from)
+  tab.pointer_down()
+  for k in 1..=15 {
+    wait(67ms)
+    point_at(tab, from.mix(to, F32(k) / 15))
+  }
+}
+
 pub type Hue = white | gray | ember | green | sky | blue | purple
 
 pub fn hue_of(color: TestColor) -> Hue {

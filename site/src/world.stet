@@ -1,17 +1,64 @@
 // Everything on the bench that changes with time. It knows nothing of the page or the GPU.
+import ./controls { Coil, Controls }
+import ./magnet { Magnet, reach }
+import ./plane { InnerSite, center_of, sites_within }
+import ./rules/cell { Field }
+import ./rules/lattice { is_inner, site_count }
 import ./rules/slab { Slab }
 import ./specimens { Specimen }
 
 pub const steps_per_second = 60
 const instants_per_step = 8
 
-pub type World { pub readonly slab: Slab, pub readonly steps: Size = 0 }
+pub type World {
+  pub readonly slab: Slab,
+  pub readonly magnet: Magnet = Magnet {},
+  pub readonly coil: Coil = 0,
+  pub readonly steps: Size = 0,
+  is_touched: Bool = false,
+}
 
 pub fn World.new(specimen: Specimen, seed: u32) -> World { World { slab: specimen.cut(seed) } }
 
-pub fn World.step(edit self) {
+pub fn World.step(edit self, controls: Controls) {
+  if controls.is_pressed or controls.coil != 0 { @is_touched = true }
+  @move_magnet(controls)
+  @set_coil(controls.coil)
+  @pass_time()
+}
+
+fn World.pass_time(edit self) {
+  claim @slab.ledger == old @slab.ledger
+
   // A new slab starts in slow motion, or its patchwork would settle before anyone had seen it.
-  for _ in 0..min(1 + @steps / steps_per_second, instants_per_step) { @slab.flip() }
+  instants = if @is_touched { instants_per_step } else { min(1 + @steps / 150, instants_per_step) }
+  for _ in 0..instants { @slab.flip() }
   @slab.trade_heat()
   @steps += 1
 }
+
+fn World.move_magnet(edit self, controls: Controls) {
+  before = copy @magnet
+  @magnet.follow(controls.pointer, controls.is_pressed)
+  for pose in [before, @magnet] {
+    if pose.closeness == 0 { continue }
+    for site in sites_within(pose.at, reach) { @update_field(site) }
+  }
+}
+
+fn World.set_coil(edit self, coil: Coil) {
+  if coil == @coil { return }
+  @coil = coil
+  for site in 0..site_count {
+    if is_inner(site) { @update_field(site) }
+  }
+}
+
+// This is where the pointer's fractions become whole units.
+fn World.update_field(edit self, site: InnerSite) {
+  pull = @magnet.field_at(center_of(site))
+  field = Field { x: to_units(pull.x + F32(@coil)), y: to_units(pull.y) }
+  if field != @slab.cells[site].field { @slab.set_field(site, field) }
+}
+
+fn to_units(pull: F32) -> i16 { i16(pull.round().to_int_clamped(-32_767, 32_767)) }

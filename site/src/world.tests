@@ -1,7 +1,59 @@
-test "left alone, the slab changes but its energy doesn't" {
+import shading { Vec2, vec2 }
+import ./rules/cell { Heading }
+
+const middle = vec2(64, 40)
+
+fn World.run(edit self, steps: Int, controls: Controls = Controls {}) {
+  for _ in 0..steps { @step(controls) }
+}
+
+fn World.stroke(edit self, from: Vec2, to: Vec2) {
+  for k in 0..=60 {
+    @step(Controls { pointer: from.mix(to, F32(k) / 60), is_pressed: true })
+  }
+
+  @run(5)
+}
+
+fn World.heat_around(self, at: Vec2) -> Int {
+  sites = sites_within(at, 4)
+  sites.sum(site => @slab.stores[site]) / sites.size
+}
+
+test "unless it's pressed on, the slab changes but its energy doesn't" {
   var world = World(each(Specimen.all), 1)
   before = world.slab.audit()
-  for _ in 0..60 { world.step() }
+  world.run(30)
+  world.run(30, Controls { pointer: middle })
   expect world.slab.audit() != before
   expect world.slab.audit().total() == before.total()
+}
+
+test "a stroke leaves cells pointing the way that it went, and no field behind" {
+  heading = each(Heading.all)
+  along = vec2(F32(heading.x), F32(heading.y)) * 30
+  var world = World(:lodestone, 1)
+  world.stroke(middle - along, middle + along)
+  iron =
+    sites_within(middle, 5).map(site => world.slab.cells[site]).filter(cell => cell.matter == :iron)
+  expect iron.count(cell => cell.heading == heading) * 10 > iron.size * 9
+  expect world.slab.cells.all(cell => cell.field == Field {})
+}
+
+test "stroking against a domain takes work, and leaves a warm streak" {
+  var world = World(:lodestone, 1)
+  world.run(120, Controls { coil: -40 })
+  world.run(1)
+  (work, heat) = (world.slab.ledger.by_field, world.heat_around(middle))
+  world.stroke(vec2(30, 40), vec2(90, 40))
+  expect world.slab.ledger.by_field > work + 100_000
+  expect world.heat_around(middle) > heat + 50
+}
+
+test "the books balance wherever the pointer goes" (moves: [(i8, i8, Bool, Coil); 3]) {
+  var world = World(:pure_iron, 1)
+  for (x, y, is_pressed, coil) in moves {
+    world.step(Controls { pointer: middle + vec2(F32(x), F32(y)), is_pressed, coil })
+    expect world.slab.audit().total() == world.slab.ledger.balance()
+  }
 }

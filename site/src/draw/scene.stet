@@ -1,10 +1,12 @@
 // Draws a frame, from the bench upward.
 import browser
+import gpu
 import graphics { Frame }
 import shading { Rgb, Vec2, black, exp, noise, rgb, smoothstep, vec2 }
 import ../plane { slab_size }
-import ../world { World }
+import ../world { World, steps_per_second }
 import ./iron
+import ./magnets
 import ./maps { Maps }
 import ./shapes { coverage, rounded_box }
 
@@ -14,10 +16,18 @@ pub fn draw(canvas: HTMLCanvasElement, world: World, seconds: F32) {
   camera = plane.camera(F32(frame.width) / F32(frame.height))
   pixel_size = camera.size.y / F32(frame.height)
   maps = Maps(edit frame, world.slab, seconds)
+  time = F32(world.steps % 100_000) / F32(steps_per_second)
+  magnet = world.magnet
 
   frame.render_to_screen(black, (edit pass) => {
     pass.camera = camera
     pass.fill(pixel => slab_on_bench(maps, pixel.position_2d(), pixel_size))
+    pass.draw_quads(
+      gpu.Buffer.of([magnet]),
+      :premultiplied,
+      bar => magnets.bar_quad(bar),
+      (pixel, bar) => magnets.bar_color(bar, pixel.position_2d(), pixel_size, time),
+    )
   })
 }
 

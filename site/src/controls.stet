@@ -1,0 +1,10 @@
+// All that a person can do to the world.
+import shading { Vec2 }
+
+pub const strongest_coil = 40
+
+// The field that the coils put across the whole slab, toward the east.
+pub type Coil = Int where -strongest_coil <= it <= strongest_coil
+
+// `pointer` is none while it's off the bench.
+pub data Controls { pointer: Vec2? = none, is_pressed: Bool = false, coil: Coil = 0 }
