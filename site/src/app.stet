@@ -1,78 +1,51 @@
-// The page. It steps the world 60 times a second, and draws it on each frame.
-import browser
-import gpu
-import graphics
-import shading { vec2 }
-import ./controls { Controls }
-import ./draw/scene
-import ./plane
-import ./world { World, steps_per_second }
-
-const step_seconds = 1.0 / F64(steps_per_second)
-
-var screen: HTMLCanvasElement? = none
-var has_gpu: Bool? = none
-var controls = Controls {}
-
-fn point(event: PointerEvent) {
-  size = vec2(F32(max(event.width, 1.0)), F32(max(event.height, 1.0)))
-  camera = plane.camera(size.x / size.y)
-  @controls.pointer = camera.top_left + vec2(F32(event.x), F32(event.y)) / size * camera.size
-}
-
-// A browser may take its GPU away, as after a long sleep, and then have none for a while.
-task find_gpu {
-  loop {
-    @has_gpu = await gpu.start()
-    if @has_gpu == true {
-      await gpu.lost()
-      @has_gpu = none
-    }
-
-    await sleep(2s)
-  }
-}
-
-// The slab isn't kept on the GPU, so it outlasts the loss of one.
-task play {
-  run while @screen is some(canvas)
-
-  var world = World(:lodestone, 1)
-  var last_frame = await Window.next_frame(), unspent = step_seconds / 4.0
-  loop {
-    now = await Window.next_frame()
-    seconds = (now - last_frame) / 1000.0
-    last_frame = now
-
-    // Steps are all the same length. A hidden tab gets no frames, so the gap is limited.
-    unspent = min(unspent + seconds, 4.25 * step_seconds)
-    while unspent >= step_seconds {
-      world.step(@controls)
-      unspent -= step_seconds
-    }
-
-    if @has_gpu == true {
-      graphics.resize_to_display(canvas)
-      scene.draw(canvas, world, F32(seconds))
-    }
-  }
-}
+// The page: the bench, with its instruments at the side.
+import icons { Icon }
+import ./page/bench { Bench }
+import ./page/books { Books }
+import ./rules/cell { Heading }
+import ./specimens { Specimen }
 
 view Page() {
-  <main>
-    <canvas
-      role="img"
-      aria-label="A slab of iron, divided into colored domains"
-      on.mount={@screen = element}
-      on.pointerdown={
-        point(event)
-        @controls.is_pressed = true
+  <main class="dark">
+    <div class="stage">
+      <header>
+        <h1>"Inside a Lodestone"</h1>
+        <Key/>
+      </header>
+      <Bench/>
+    </div>
+    <aside>
+      if bench.reading is some(reading) {
+        <Books ledger={reading.ledger} audit={reading.audit}/>
       }
-      on.pointermove={point(event)}
-      on.pointerup={@controls.is_pressed = false}
-      on.pointercancel={@controls.is_pressed = false}
-      on.pointerleave={@controls.pointer = none}
-    ></canvas>
-    if @has_gpu == false { <p>"This page needs WebGPU."</p> }
+      <Cupboard/>
+    </aside>
   </main>
+}
+
+view Key() {
+  <ul class="key" aria-label="What the colors mean">
+    for heading in Heading.all {
+      <li class="points-{heading.name}"><Icon name={icons.navigation_2}/>{heading.name}</li>
+    }
+    <li class="warm"><Icon name={icons.circle}/>"heat"</li>
+    <li class="flaw"><Icon name={icons.hexagon}/>"flaw"</li>
+  </ul>
+}
+
+view Cupboard() {
+  <section>
+    <h2>"Take a fresh slab"</h2>
+    <div class="segmented">
+      for specimen in Specimen.all {
+        <button
+          class="small"
+          aria-pressed={specimen == bench.specimen}
+          on.click={bench.fetch(specimen)}
+        >
+          {specimen.label}
+        </button>
+      }
+    </div>
+  </section>
 }

@@ -1,0 +1,86 @@
+// Runs the world. It takes 60 steps a second, and is drawn on each frame.
+import browser
+import gpu
+import graphics
+import ../draw/scene
+import ../readings { Reading }
+import ../specimens { Specimen }
+import ../world { World, steps_per_second }
+import ./input
+
+const step_seconds = 1.0 / F64(steps_per_second)
+const steps_per_reading = 4
+
+pub var specimen = Specimen.lodestone
+pub var reading: Reading? = none
+var seed: u32 = 1
+var screen: HTMLCanvasElement? = none
+var has_gpu: Bool? = none
+
+pub fn fetch(wanted: Specimen) {
+  input.set_coil(0)
+  @specimen = wanted
+  @seed = @seed +% 1
+}
+
+// A browser may take its GPU away, as after a long sleep, and then have none for a while.
+task find_gpu {
+  loop {
+    @has_gpu = await gpu.start()
+    if @has_gpu == true {
+      await gpu.lost()
+      @has_gpu = none
+    }
+
+    await sleep(2s)
+  }
+}
+
+// The slab isn't kept on the GPU, so it outlasts the loss of one.
+task play {
+  run while @screen is some(canvas)
+  restart on @seed
+
+  var world = World(@specimen, @seed)
+  take_reading(world)
+  var last_frame = await Window.next_frame(), unspent = step_seconds / 4.0
+  loop {
+    now = await Window.next_frame()
+    seconds = (now - last_frame) / 1000.0
+    last_frame = now
+
+    // Steps are all the same length. A hidden tab gets no frames, so the gap is limited.
+    unspent = min(unspent + seconds, 4.25 * step_seconds)
+    while unspent >= step_seconds {
+      world.step(input.for_next_step())
+      if world.steps % steps_per_reading == 0 { take_reading(world) }
+      unspent -= step_seconds
+    }
+
+    if @has_gpu == true {
+      graphics.resize_to_display(canvas)
+      scene.draw(canvas, world, F32(seconds))
+    }
+  }
+}
+
+fn take_reading(world: World) {
+  latest = Reading(world.slab)
+  @reading = latest
+}
+
+pub view Bench() {
+  <div class="bench">
+    <canvas
+      role="img"
+      aria-label="A slab of iron, divided into colored domains. Drag across it to use a tool."
+      on.mount={@screen = element}
+      on.pointerdown={input.press(event)}
+      on.pointermove={input.point(event)}
+      on.pointerup={input.release()}
+      on.pointercancel={input.release()}
+      on.pointerleave={input.leave()}
+    ></canvas>
+    if @has_gpu == false { <p class="alert warning">"This page needs WebGPU."</p> }
+  </div>
+}

@@ -1,0 +1,27 @@
+// What the instruments beside the bench say about the slab.
+import ./rules/slab { Audit, Ledger, Slab }
+
+// Both are toward the east, and are means over the cells that can flip. So the magnetization is 1
+// if they all point east, and -1 if they all point west.
+pub data Response { field: F64, magnetization: F64 }
+
+pub data Reading { audit: Audit, ledger: Ledger, response: Response }
+
+pub fn Reading.new(slab: Slab) -> Reading {
+  claim result.audit.total() == result.ledger.balance()
+
+  Reading { audit: slab.audit(), ledger: slab.ledger, response: response_of(slab) }
+}
+
+fn response_of(slab: Slab) -> Response {
+  var field = 0, eastward = 0, count = 0
+  for cell in slab.cells {
+    if cell.matter != :iron { continue }
+    field += cell.field.x
+    eastward += cell.heading.x
+    count += 1
+  }
+
+  if count == 0 { return Response { field: 0.0, magnetization: 0.0 } }
+  Response { field: F64(field) / F64(count), magnetization: F64(eastward) / F64(count) }
+}
