@@ -26,6 +26,19 @@ h2 { margin: 0 0 6px; font-size: 11px; font-weight: 600; letter-spacing: 0.08em;
 
 aside { display: flex; flex-direction: column; gap: 18px; padding: 20px; overflow-y: auto; background: #13161e; border-left: 1px solid var(--rule); font-variant-numeric: tabular-nums; }
 
+.plot { display: grid; grid-template-columns: 1fr auto; gap: 4px 10px; align-items: end; }
+.plot > :is(h2, svg, p) { grid-column: 1 / -1; }
+.plot svg { width: 100%; border-radius: 8px; background: #0b0d12; }
+.plot .grid { stroke: #181c25; }
+.plot .axes { stroke: #3a4150; }
+.plot text { font-size: 10px; fill: var(--faint); }
+.plot polyline { fill: none; stroke: var(--ember); stroke-width: 1.8; stroke-linejoin: round; }
+.plot .faded { opacity: 0.4; }
+.plot circle { fill: white; filter: drop-shadow(0 0 4px var(--ember)); }
+.plot p { margin: 0 0 6px; text-align: center; color: var(--ember); }
+.plot label { gap: 4px; font-size: 12px; font-weight: 400; color: var(--faint); }
+.plot label span { width: 0; white-space: nowrap; }
+
 .books { display: grid; grid-template-columns: 1fr 1fr; gap: 6px 16px; font-size: 12px; }
 .books > div, .books dl { display: flex; flex: 1; flex-direction: column; gap: 0; margin: 0; }
 .books dl div { display: flex; justify-content: space-between; white-space: nowrap; }

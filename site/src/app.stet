@@ -2,6 +2,7 @@
 import icons { Icon }
 import ./page/bench { Bench }
 import ./page/books { Books }
+import ./page/plot { Plot }
 import ./rules/cell { Heading }
 import ./specimens { Specimen }
 
@@ -16,6 +17,7 @@ view Page() {
     </div>
     <aside>
       if bench.reading is some(reading) {
+        <Plot points={bench.path.points} now={reading.response}/>
         <Books ledger={reading.ledger} audit={reading.audit}/>
       }
       <Cupboard/>

@@ -76,3 +76,25 @@ test "the magnet follows a stroke with its white end first, and leaves a glowing
   expect colors_along(tab, vec2(55, 40), vec2(95, 40), 20).count(color => hue_of(color) == :ember)
     > 8
 }
+
+test "the coils light up, and turn the whole slab" {
+  set_time_limit(2m)
+
+  // A tab that had drawn the cool slab would show all the heat since then as a sudden rise.
+  idle = open_bench()
+  look(idle)
+  coils = [vec2(-3.6, 40), vec2(131.6, 40)]
+  unlit = coils.map(at => brightness(color_at(idle, at)))
+  idle.close()
+
+  tab = open_bench()
+  tab.type("Coil", "-40")
+  wait(5s)
+  look(tab)
+  for k, at in coils {
+    expect hue_at(tab, at) == :ember and brightness(color_at(tab, at)) > unlit[k] + 60
+  }
+
+  expect colors_along(tab, vec2(10, 10), vec2(120, 70), 20).count(color => hue_of(color) == :purple)
+    > 14
+}

@@ -1,8 +1,9 @@
-// The bar magnet, and its field.
+// The bar magnet, and the coils at the slab's two ends.
 import shading {
   Quad, Rgb, Rgba, Vec2, abs, black, direction, exp, fract, rgb, sin, smoothstep, vec2, white,
 }
 import ../magnet { Magnet }
+import ../plane { slab_size }
 import ./shapes { coverage, over, rounded_box, seen_along, segment }
 
 const half_bar = vec2(10, 2.7)
@@ -55,4 +56,16 @@ fn field_lines(local: Vec2, time: F32) -> F32 {
   spacing = north.length() * south.length() / (pole.x * 6.4)
   line = smoothstep(0.2, 0.03, abs(fract(arc) - 0.5) * spacing)
   line * smoothstep(15, 7, local.length()) * (0.4 + sin(local.x * 0.7 - time * 7) * 0.25)
+}
+
+// Lays the coils over the bench. `current` is from -1 to 1.
+pub fn with_coils(bench: Rgb, from_middle: Vec2, current: F32, pixel_size: F32, time: F32) -> Rgb {
+  local = vec2(abs(from_middle.x) - slab_size.x / 2 - 3.6, from_middle.y)
+  edge = rounded_box(local, vec2(1.8, slab_size.y / 2 + 2), 1.2)
+  wire = 1 - (fract(local.x / 0.72 + 0.5) * 2 - 1).powi(2)
+  curve = 1.1 - (local.y / (slab_size.y / 2 + 2)).powi(2) * 0.9
+  pulse = abs(current) * (0.7 + sin(local.y * 0.45 - time * 9 * shading.sign(current)) * 0.3)
+  copper = (rgb(0.3, 0.1, 0.035) * curve + rgb(0.7, 0.55, 0.3) * pulse) * (0.12 + wire * 0.88)
+  halo = rgb(0.12, 0.05, 0.015) * (abs(current) * exp(-max(edge, 0) * 0.5))
+  (bench * (0.3 + smoothstep(0, 1.5, edge) * 0.7) + halo).mix(copper, coverage(edge, pixel_size))
 }

@@ -3,6 +3,7 @@ import browser
 import gpu
 import graphics { Frame }
 import shading { Rgb, Vec2, black, exp, noise, rgb, smoothstep, vec2 }
+import ../controls { strongest_coil }
 import ../plane { slab_size }
 import ../world { World, steps_per_second }
 import ./iron
@@ -18,10 +19,16 @@ pub fn draw(canvas: HTMLCanvasElement, world: World, seconds: F32) {
   maps = Maps(edit frame, world.slab, seconds)
   time = F32(world.steps % 100_000) / F32(steps_per_second)
   magnet = world.magnet
+  current = F32(world.coil) / F32(strongest_coil)
 
   frame.render_to_screen(black, (edit pass) => {
     pass.camera = camera
-    pass.fill(pixel => slab_on_bench(maps, pixel.position_2d(), pixel_size))
+    pass.fill(pixel => {
+      at = pixel.position_2d()
+      below = slab_on_bench(maps, at, pixel_size)
+      magnets.with_coils(below, at - slab_size / 2, current, pixel_size, time)
+    })
+
     pass.draw_quads(
       gpu.Buffer.of([magnet]),
       :premultiplied,
@@ -43,7 +50,7 @@ fn slab_on_bench(maps: Maps, at: Vec2, pixel_size: F32) -> Rgb {
 
 fn bench_color(from_middle: Vec2) -> Rgb {
   shadow = smoothstep(-2, 5, rounded_box(from_middle - vec2(0.6, 1.2), slab_size / 2, 2))
-  lamp = exp(-from_middle.length_squared() / 7000)
+  lamp = exp(-(from_middle / vec2(72, 46)).length_squared().powi(2))
   rgb(0.004, 0.005, 0.008) + rgb(0.014, 0.016, 0.023) * (
     lamp * shadow * (0.85 + noise(from_middle * vec2(0.04, 1.3)) * 0.3)
   )

@@ -3,6 +3,7 @@ import browser
 import gpu
 import graphics
 import ../draw/scene
+import ../history { History }
 import ../readings { Reading }
 import ../specimens { Specimen }
 import ../world { World, steps_per_second }
@@ -13,6 +14,7 @@ const steps_per_reading = 4
 
 pub var specimen = Specimen.lodestone
 pub var reading: Reading? = none
+pub var path = History()
 var seed: u32 = 1
 var screen: HTMLCanvasElement? = none
 var has_gpu: Bool? = none
@@ -42,6 +44,7 @@ task play {
   restart on @seed
 
   var world = World(@specimen, @seed)
+  @path = History()
   take_reading(world)
   var last_frame = await Window.next_frame(), unspent = step_seconds / 4.0
   loop {
@@ -66,6 +69,7 @@ task play {
 
 fn take_reading(world: World) {
   latest = Reading(world.slab)
+  @path.record(latest.response)
   @reading = latest
 }
 

@@ -3,7 +3,7 @@ import ../specimens { Specimen }
 
 with test_tabs
 
-pub fn figures(tab: BrowserTab, list: Str) -> List<Int> {
+fn figures(tab: BrowserTab, list: Str) -> List<Int> {
   tab.texts(css("#{list} dd"))
     .map(text => text.replace(",", "").to_int() else panic("not a number"))
 }

@@ -1,0 +1,57 @@
+// Magnetization against field. A slab that remembers comes back by a different path, in a loop.
+import ../controls { strongest_coil }
+import ../readings { Response }
+import ./input
+
+// The newest part of the path is drawn brighter.
+const fresh_points = 140
+
+fn x_of(point: Response) -> F64 { 145.0 + point.field * 3.2 }
+
+fn y_of(point: Response) -> F64 { 110.0 - point.magnetization * 90.0 }
+
+fn path_through(points: [Response]) -> Text {
+  points.map(point => "{x_of(point).to_fixed(1)},{y_of(point).to_fixed(1)}").join(" ")
+}
+
+fn describe(magnetization: F64) -> Text {
+  percent = (magnetization * 100.0).round().to_int_clamped(-100, 100)
+  if percent == 0 { return "As many cells point east as west" }
+  side = if percent > 0 { "east" } else { "west" }
+  "Magnetized {percent.abs()}% to the {side}"
+}
+
+pub view Plot(points: List<Response>, now: Response) {
+  <section class="plot">
+    <h2>"What the slab remembers"</h2>
+    <svg viewBox="0 0 290 220" role="img" aria-label="A plot of magnetization against field">
+      <path
+        class="grid"
+        d="M0 20H290M0 65H290M0 155H290M0 200H290M17 0V220M81 0V220M209 0V220M273 0V220"
+      />
+      <path class="axes" d="M0 110H290M145 0V220"/>
+      <text x="139" y="14" text-anchor="end">"all cells east"</text>
+      <text x="151" y="214">"all cells west"</text>
+      <text x="5" y="104">"field west"</text>
+      <text x="285" y="123" text-anchor="end">"field east"</text>
+      <polyline class="faded" points={path_through(points)}/>
+      <polyline points={path_through(points[max(points.size - fresh_points, 0)..])}/>
+      <circle cx={x_of(now)} cy={y_of(now)} r="3.5"/>
+    </svg>
+    <p>{describe(now.magnetization)}</p>
+    <label>
+      <span>"Swing the coil to and fro to trace a loop"</span>
+      <input
+        type="range"
+        aria-label="Coil"
+        min={-strongest_coil}
+        max={strongest_coil}
+        value={input.held.coil}
+        on.input={input.set_coil(value)}
+      />
+    </label>
+    <button class="small" disabled={input.held.coil == 0} on.click={input.set_coil(0)}>
+      "Coil off"
+    </button>
+  </section>
+}

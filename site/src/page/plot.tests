@@ -1,0 +1,31 @@
+import test_tabs { BrowserTab, css, open_tab, wait }
+
+expect describe(0.004) == "As many cells point east as west"
+expect describe(-0.426) == "Magnetized 43% to the west"
+
+fn dot(tab: BrowserTab, coordinate: Str) -> F64 {
+  tab.attribute(css(".plot circle"), coordinate)?.to_float() else panic("the plot has no dot")
+}
+
+test "with the coil off again, the slab remembers which way it last pulled" with test_tabs {
+  set_time_limit(2m)
+  tab = open_tab("/")
+  tab.set_frame_rate(15)
+  for (coil, side, sign) in [("40", "east", 1.0), ("-40", "west", -1.0)] {
+    tab.type("Coil", coil)
+    wait(3s)
+    expect dot(tab, "cx") == 145.0 + sign * 128.0
+    tab.click("Coil off")
+    wait(1s)
+    expect dot(tab, "cx") == 145.0
+    expect (110.0 - dot(tab, "cy")) * sign > 70.0
+    expect tab.has_text(css(".plot p"), "% to the {side}")
+  }
+
+  path = tab.attribute(css(".plot .faded"), "points") else ""
+  expect path.contains(" 273.0,") and path.contains(" 17.0,")
+  expect tab.is_visible("0 units unaccounted for")
+
+  tab.click("Pure iron")
+  expect not (tab.attribute(css(".plot .faded"), "points") else "").contains(" 273.0,")
+}
