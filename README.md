@@ -9,6 +9,7 @@ A slab of 10,240 tiny magnets, written in Stet and drawn by WebGPU. Each points 
 ## What you can do
 - **Stroke it** with the bar magnet. The cells are left pointing the way that you went.
 - **Swing the coil,** which puts one field across the whole slab, and watch the plot trace a hysteresis loop.
+- **Sprinkle flaws** or mend them, and add or remove heat with the **flame** and the **ice**. The number keys pick a tool.
 - **Take a fresh slab** of pure iron, lodestone or hard steel, which opens fresh books.
 
 ## The rules

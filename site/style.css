@@ -9,6 +9,8 @@ h2 { margin: 0 0 6px; font-size: 11px; font-weight: 600; letter-spacing: 0.08em;
 
 .stage { display: grid; grid-template: auto minmax(0, 1fr) auto / minmax(0, 1fr); min-height: 0; background: #0d0f16; }
 .stage > header { display: flex; flex-wrap: wrap; gap: 4px 20px; align-items: center; justify-content: space-between; padding: 14px 22px 4px; }
+.stage > footer { display: grid; gap: 10px; justify-items: center; padding: 4px 10px 18px; }
+.stage > footer > p { margin: 0; min-height: 1lh; text-align: center; color: #c9cfdb; }
 .bench { position: relative; }
 .bench canvas { position: absolute; inset: 0; width: 100%; height: 100%; touch-action: none; cursor: crosshair; }
 .bench .alert { position: absolute; inset: 40% 20% auto; }
@@ -49,5 +51,7 @@ aside { display: flex; flex-direction: column; gap: 18px; padding: 20px; overflo
 
 @media (max-width: 820px) {
   main { display: block; height: auto; }
+  .stage > footer > p { min-height: 2lh; }
+  .stage > footer button { flex-direction: column; gap: 2px; height: auto; padding: 6px 9px; font-size: 12px; }
   .bench { width: 100%; max-height: 90dvh; aspect-ratio: 4 / 3; }
 }

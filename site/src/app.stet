@@ -2,18 +2,27 @@
 import icons { Icon }
 import ./page/bench { Bench }
 import ./page/books { Books }
+import ./page/input
 import ./page/plot { Plot }
+import ./page/toolbar { Toolbar }
 import ./rules/cell { Heading }
 import ./specimens { Specimen }
 
+live caption = if bench.reading?.is_overheated() == true and input.held.tool != :ice {
+  "The slab is too hot to remember much. Cool it with the ice, or take a fresh one."
+} else {
+  toolbar.hint_for(input.held.tool)
+}
+
 view Page() {
-  <main class="dark">
+  <main class="dark" on.keydown={toolbar.hear_key(event)}>
     <div class="stage">
       <header>
         <h1>"Inside a Lodestone"</h1>
         <Key/>
       </header>
       <Bench/>
+      <Toolbar caption={@caption}/>
     </div>
     <aside>
       if bench.reading is some(reading) {

@@ -98,3 +98,27 @@ test "the coils light up, and turn the whole slab" {
   expect colors_along(tab, vec2(10, 10), vec2(120, 70), 20).count(color => hue_of(color) == :purple)
     > 14
 }
+
+test "each tool leaves its own mark where it's held" {
+  set_time_limit(2m)
+  tab = open_bench()
+  tab.click("Pure iron")
+  (flawed, burnt, iced) = (vec2(20, 40), vec2(55, 25), vec2(100, 50))
+  for (key, at) in [("2", flawed), ("4", burnt), ("5", iced)] {
+    tab.press(key)
+    point_at(tab, at)
+    tab.pointer_down()
+    wait(2s)
+    tab.pointer_up()
+  }
+
+  tab.click(test_tabs.role(:button, "Mend"))
+  expect tab.is_visible("Rub out the flaws that hold a wall, and watch it jump.")
+  point_at(tab, vec2(30, 6))
+  look(tab)
+  expect colors_along(tab, flawed - 4, flawed + 4, 16).count(color => hue_of(color) == :gray) > 3
+  expect color_at(tab, burnt).r > 200 and hue_at(tab, burnt) == :ember
+  expect color_at(tab, iced).r > 90 and color_at(tab, iced).b > color_at(tab, iced).r
+  expect hue_at(tab, vec2(30, -5)) == :white
+  expect tab.is_visible("0 units unaccounted for")
+}

@@ -1,10 +1,11 @@
 // The bar magnet, which follows the pointer and turns to face the way that it's going.
 import math { pi }
 import shading { Vec2, direction, modulo, saturate, smoothstep, vec2 }
+import ./controls { Tool }
 import ./plane { slab_size }
 
 // Its field ends this many cells from its middle.
-pub const reach: F32 = 13
+pub const reach = Tool.magnet.radius
 
 const strength: F32 = 165
 const resting_place = vec2(slab_size.x / 2, slab_size.y + 4.6)

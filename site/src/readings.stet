@@ -1,4 +1,5 @@
 // What the instruments beside the bench say about the slab.
+import ./rules/lattice { site_count }
 import ./rules/slab { Audit, Ledger, Slab }
 
 // Both are toward the east, and are means over the cells that can flip. So the magnetization is 1
@@ -12,6 +13,11 @@ pub fn Reading.new(slab: Slab) -> Reading {
 
   Reading { audit: slab.audit(), ledger: slab.ledger, response: response_of(slab) }
 }
+
+// With about this much heat in each cell, walls shake free of their flaws.
+const forgetful_heat = 2700
+
+pub fn Reading.is_overheated(self) -> Bool { @audit.as_heat > forgetful_heat * site_count }
 
 fn response_of(slab: Slab) -> Response {
   var field = 0, eastward = 0, count = 0

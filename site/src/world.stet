@@ -1,4 +1,6 @@
 // Everything on the bench that changes with time. It knows nothing of the page or the GPU.
+import random { Rng }
+import ./brushes
 import ./controls { Coil, Controls }
 import ./magnet { Magnet, reach }
 import ./plane { InnerSite, center_of, sites_within }
@@ -9,22 +11,37 @@ import ./specimens { Specimen }
 
 pub const steps_per_second = 60
 const instants_per_step = 8
+const steps_per_flaw = 4
 
 pub type World {
   pub readonly slab: Slab,
   pub readonly magnet: Magnet = Magnet {},
   pub readonly coil: Coil = 0,
   pub readonly steps: Size = 0,
+  pub readonly hand: Controls = Controls {},
+  rng: Rng,
   is_touched: Bool = false,
 }
 
-pub fn World.new(specimen: Specimen, seed: u32) -> World { World { slab: specimen.cut(seed) } }
+pub fn World.new(specimen: Specimen, seed: u32) -> World {
+  World { slab: specimen.cut(seed), rng: random.stream(seed, 1) }
+}
 
 pub fn World.step(edit self, controls: Controls) {
   if controls.is_pressed or controls.coil != 0 { @is_touched = true }
   @move_magnet(controls)
   @set_coil(controls.coil)
+  @use_brush(controls)
   @pass_time()
+  @hand = controls
+}
+
+fn World.use_brush(edit self, controls: Controls) {
+  at = controls.pointer else return
+  is_between_flaws = controls.tool == :flaws and @hand.is_pressed and @steps % steps_per_flaw != 0
+  if controls.is_pressed and not is_between_flaws {
+    brushes.apply(controls.tool, edit @slab, at, edit @rng)
+  }
 }
 
 fn World.pass_time(edit self) {
@@ -39,7 +56,8 @@ fn World.pass_time(edit self) {
 
 fn World.move_magnet(edit self, controls: Controls) {
   before = copy @magnet
-  @magnet.follow(controls.pointer, controls.is_pressed)
+  pointer = if controls.tool == :magnet { controls.pointer } else { none }
+  @magnet.follow(pointer, controls.is_pressed)
   for pose in [before, @magnet] {
     if pose.closeness == 0 { continue }
     for site in sites_within(pose.at, reach) { @update_field(site) }

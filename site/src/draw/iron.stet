@@ -13,8 +13,10 @@ const north_color = srgb(0x5fb4e0)
 
 pub fn color_at(maps: Maps, at: Vec2, pixel_size: F32) -> Rgb {
   shares = smooth_at(maps.domains, at)
-  glow = glow_of(smooth_at(maps.warmth, at))
-  tint = tint_of(shares)
+  warmth = smooth_at(maps.warmth, at)
+  frost = smoothstep(1350, 600, warmth.r)
+  glow = glow_of(warmth) * (1 - frost)
+  tint = tint_of(shares).mix(rgb(1.1, 1.4, 1.7), frost * (0.3 + noise(at * 0.9) * 0.3))
   ember = ember_color(glow)
 
   grain = 0.8 + noise(at * vec2(0.05, 0.11)) * 0.4

@@ -6,6 +6,7 @@ import shading { Rgb, Vec2, black, exp, noise, rgb, smoothstep, vec2 }
 import ../controls { strongest_coil }
 import ../plane { slab_size }
 import ../world { World, steps_per_second }
+import ./cursor
 import ./iron
 import ./magnets
 import ./maps { Maps }
@@ -29,6 +30,12 @@ pub fn draw(canvas: HTMLCanvasElement, world: World, seconds: F32) {
       magnets.with_coils(below, at - slab_size / 2, current, pixel_size, time)
     })
 
+    pass.draw_quads(
+      gpu.Buffer.of(cursor.rings(world.hand)),
+      :alpha,
+      ring => ring.quad(),
+      (pixel, ring) => ring.color_at(pixel.position_2d(), pixel_size),
+    )
     pass.draw_quads(
       gpu.Buffer.of([magnet]),
       :premultiplied,

@@ -19,3 +19,17 @@ test "a fresh slab opens fresh books, in which walls turn to heat and the totals
   expect figures(tab, "found")[1..] == [first.in_walls - released, 0, first.total()]
   expect tab.is_visible("0 units unaccounted for")
 }
+
+test "each tool has its own line in the books, even for the quickest tap" {
+  (tool, line) = each(("Magnet", 1), ("Mend", 2), ("Flame", 3), ("Ice", 4))
+  tab = open_tab("/")
+  tab.click(test_tabs.role(:button, tool))
+  tab.point_at(css("canvas"), 300.0, 250.0)
+  tab.pointer_down()
+  tab.pointer_up()
+  wait(200ms)
+  put_in = figures(tab, "put-in")
+  for other in 1..=4 { expect (put_in[other] != 0) == (other == line) }
+  expect put_in[3] >= 0 and put_in[4] <= 0
+  expect put_in[..5].sum() == put_in[5] and figures(tab, "found")[..3].sum() == put_in[5]
+}

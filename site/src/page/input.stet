@@ -1,6 +1,6 @@
 // What the person is doing with the pointer and the controls.
 import shading { vec2 }
-import ../controls { Coil, Controls }
+import ../controls { Coil, Controls, Tool }
 import ../plane
 
 pub var held = Controls {}
@@ -24,6 +24,8 @@ pub fn press(event: PointerEvent) {
 pub fn release() { @held.is_pressed = false }
 
 pub fn leave() { @held.pointer = none }
+
+pub fn pick_up(tool: Tool) { @held.tool = tool }
 
 pub fn set_coil(coil: Coil) { @held.coil = coil }
 

@@ -1,0 +1,50 @@
+// The tools, and a line that says what to do with the one in hand.
+import icons { Drawing, Icon }
+import widgets/shortcuts { Command, Listener }
+import widgets/tooltips { Tooltips }
+import ../controls { Tool }
+import ./input
+
+var listener = Listener()
+live commands = Tool.all.map(tool => Command { id: tool, label: tool.label, keys: key_for(tool) })
+
+fn key_for(tool: Tool) -> Text { "{Int(tool) + 1}" }
+
+pub fn hear_key(event: KeyEvent) {
+  if @listener.press(event, @commands) is some(tool) { input.pick_up(tool) }
+}
+
+table icon_for(tool: Tool) -> Drawing {
+  :magnet => icons.magnet
+  :flaws  => icons.sparkles
+  :mend   => icons.eraser
+  :flame  => icons.flame
+  :ice    => icons.snowflake
+}
+
+pub table hint_for(tool: Tool) -> Str {
+  :magnet => "Drag across the slab. Its tiny magnets turn the way you stroke, and give off heat."
+  :flaws  => "Hold to sprinkle flaws. A wall costs nothing inside one, so it snags there."
+  :mend   => "Rub out the flaws that hold a wall, and watch it jump."
+  :flame  => "Hold to add heat. Iron that's hot enough forgets which way it pointed."
+  :ice    => "Hold to take heat away. Cold cells can't pay to flip, so their walls freeze."
+}
+
+pub view Toolbar(caption: Str) {
+  <footer>
+    <p role="status">{caption}</p>
+    <div class="segmented" role="group" aria-label="Tools">
+      for tool in Tool.all {
+        <button
+          aria-pressed={tool == input.held.tool}
+          data-tip={tool.label}
+          data-tip-keys={key_for(tool)}
+          on.click={input.pick_up(tool)}
+        >
+          <Icon name={icon_for(tool)}/>{tool.label}
+        </button>
+      }
+    </div>
+    <Tooltips/>
+  </footer>
+}
