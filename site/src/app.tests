@@ -95,6 +95,10 @@ test "the coils light up, and turn the whole slab" {
     expect hue_at(tab, at) == :ember and brightness(color_at(tab, at)) > unlit[k] + 60
   }
 
+  // The filings stand out against the dark bench.
+  bench = colors_along(tab, vec2(20, -3), vec2(108, -3), 100).map(brightness)
+  expect 3 < bench.count(level => level > 160) < 60
+
   expect colors_along(tab, vec2(10, 10), vec2(120, 70), 20).count(color => hue_of(color) == :purple)
     > 14
 }

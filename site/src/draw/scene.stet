@@ -7,19 +7,21 @@ import ../controls { strongest_coil }
 import ../plane { slab_size }
 import ../world { World, steps_per_second }
 import ./cursor
+import ./filings { Filing }
 import ./iron
 import ./magnets
 import ./maps { Maps }
 import ./shapes { coverage, rounded_box }
 
 // `seconds` is the time since the last frame.
-pub fn draw(canvas: HTMLCanvasElement, world: World, seconds: F32) {
+pub fn draw(canvas: HTMLCanvasElement, world: World, scattered: gpu.Buffer<Filing>, seconds: F32) {
   var frame = Frame.new(canvas)
   camera = plane.camera(F32(frame.width) / F32(frame.height))
   pixel_size = camera.size.y / F32(frame.height)
   maps = Maps(edit frame, world.slab, seconds)
   time = F32(world.steps % 100_000) / F32(steps_per_second)
   magnet = world.magnet
+  blocks = gpu.Buffer.of(filings.blocks_of(world.slab))
   current = F32(world.coil) / F32(strongest_coil)
 
   frame.render_to_screen(black, (edit pass) => {
@@ -30,6 +32,12 @@ pub fn draw(canvas: HTMLCanvasElement, world: World, seconds: F32) {
       magnets.with_coils(below, at - slab_size / 2, current, pixel_size, time)
     })
 
+    pass.draw_quads(
+      scattered,
+      :alpha,
+      filing => filing.quad(blocks.items()),
+      (pixel, filing) => filing.color_at(pixel.uv, camera.size),
+    )
     pass.draw_quads(
       gpu.Buffer.of(cursor.rings(world.hand)),
       :alpha,

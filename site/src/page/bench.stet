@@ -2,6 +2,7 @@
 import browser
 import gpu
 import graphics
+import ../draw/filings { Filing }
 import ../draw/scene
 import ../history { History }
 import ../readings { Reading }
@@ -18,6 +19,7 @@ pub var path = History()
 var seed: u32 = 1
 var screen: HTMLCanvasElement? = none
 var has_gpu: Bool? = none
+var scattered: gpu.Buffer<Filing>? = none
 
 pub fn fetch(wanted: Specimen) {
   input.set_coil(0)
@@ -30,7 +32,9 @@ task find_gpu {
   loop {
     @has_gpu = await gpu.start()
     if @has_gpu == true {
+      @scattered = gpu.Buffer.of(filings.scatter())
       await gpu.lost()
+      @scattered = none
       @has_gpu = none
     }
 
@@ -60,9 +64,9 @@ task play {
       unspent -= step_seconds
     }
 
-    if @has_gpu == true {
+    if @scattered is some(scattered) {
       graphics.resize_to_display(canvas)
-      scene.draw(canvas, world, F32(seconds))
+      scene.draw(canvas, world, scattered, F32(seconds))
     }
   }
 }
