@@ -10,6 +10,7 @@ A slab of 10,240 tiny magnets, written in Stet and drawn by WebGPU. Each points 
 - **Stroke it** with the bar magnet. The cells are left pointing the way that you went, and filings on the bench line up as the slab becomes a magnet.
 - **Swing the coil,** which puts one field across the whole slab, and watch the plot trace a hysteresis loop.
 - **Sprinkle flaws** or mend them, and add or remove heat with the **flame** and the **ice**. The number keys pick a tool.
+- **Press "Show me"** for a minute's lesson, which works the same tools and goes in the same books.
 - **Take a fresh slab** of pure iron, lodestone or hard steel, which opens fresh books.
 
 ## The rules

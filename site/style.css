@@ -49,6 +49,8 @@ aside { display: flex; flex-direction: column; gap: 18px; padding: 20px; overflo
 .books .total { margin-top: auto; padding-top: 2px; border-top: 1px solid #454c5c; font-weight: 600; }
 .books p { grid-column: 1 / -1; margin: 0; text-align: center; color: #6fd6b4; }
 
+.about { margin: auto 0 0; font-size: 12px; color: var(--faint); }
+
 @media (max-width: 820px) {
   main { display: block; height: auto; }
   .stage > footer > p { min-height: 2lh; }

@@ -8,10 +8,10 @@ import ./page/toolbar { Toolbar }
 import ./rules/cell { Heading }
 import ./specimens { Specimen }
 
-live caption = if bench.reading?.is_overheated() == true and input.held.tool != :ice {
+live hint = if bench.reading?.is_overheated() == true and input.in_effect.tool != :ice {
   "The slab is too hot to remember much. Cool it with the ice, or take a fresh one."
 } else {
-  toolbar.hint_for(input.held.tool)
+  toolbar.hint_for(input.in_effect.tool)
 }
 
 view Page() {
@@ -22,7 +22,7 @@ view Page() {
         <Key/>
       </header>
       <Bench/>
-      <Toolbar caption={@caption}/>
+      <Toolbar caption={input.cue?.caption else @hint}/>
     </div>
     <aside>
       if bench.reading is some(reading) {
@@ -30,6 +30,13 @@ view Page() {
         <Books ledger={reading.ledger} audit={reading.audit}/>
       }
       <Cupboard/>
+      <div class="row">
+        <LessonButton/>
+      </div>
+      <p class="about">
+        "Each dart is a tiny magnet, and each patch of color is a domain. "
+        "A cell pays for a flip from its own heat, and keeps whatever the flip releases."
+      </p>
     </aside>
   </main>
 }
@@ -42,6 +49,19 @@ view Key() {
     <li class="warm"><Icon name={icons.circle}/>"heat"</li>
     <li class="flaw"><Icon name={icons.hexagon}/>"flaw"</li>
   </ul>
+}
+
+view LessonButton() {
+  <button
+    class="primary"
+    on.click={if input.cue is none { input.start_lesson() } else { input.stop_lesson() }}
+  >
+    if input.cue is none {
+      <Icon name={icons.play}/>"Show me"
+    } else {
+      <Icon name={icons.square}/>"Stop"
+    }
+  </button>
 }
 
 view Cupboard() {

@@ -1,9 +1,15 @@
 // What the person is doing with the pointer and the controls.
 import shading { vec2 }
 import ../controls { Coil, Controls, Tool }
+import ../lesson
 import ../plane
 
-pub var held = Controls {}
+var held = Controls {}
+
+// While the lesson runs it has the controls, until the person touches one.
+var lesson_step: Int? = none
+pub live cue = if @lesson_step is some(step) { lesson.cue_at(step) } else { none }
+pub live in_effect = @cue?.controls else @held
 
 // A tap can begin and end between two steps, so it's kept until one has seen it.
 var unseen_press: Controls? = none
@@ -16,6 +22,7 @@ pub fn point(event: PointerEvent) {
 
 pub fn press(event: PointerEvent) {
   if event.button != 0 { return }
+  stop_lesson()
   point(event)
   @held.is_pressed = true
   @unseen_press = @held
@@ -25,8 +32,27 @@ pub fn release() { @held.is_pressed = false }
 
 pub fn leave() { @held.pointer = none }
 
-pub fn pick_up(tool: Tool) { @held.tool = tool }
+pub fn pick_up(tool: Tool) {
+  stop_lesson()
+  @held.tool = tool
+}
 
-pub fn set_coil(coil: Coil) { @held.coil = coil }
+pub fn set_coil(coil: Coil) {
+  stop_lesson()
+  @held.coil = coil
+}
 
-pub fn for_next_step() -> Controls { @unseen_press.take() else @held }
+pub fn start_lesson() {
+  @held = Controls {}
+  @lesson_step = 0
+}
+
+pub fn stop_lesson() { @lesson_step = none }
+
+pub fn for_next_step() -> Controls {
+  if @lesson_step is some(step) {
+    @lesson_step = if @cue is none { none } else { step + 1 }
+  }
+
+  @unseen_press.take() else @in_effect
+}

@@ -46,11 +46,11 @@ pub view Plot(points: List<Response>, now: Response) {
         aria-label="Coil"
         min={-strongest_coil}
         max={strongest_coil}
-        value={input.held.coil}
+        value={input.in_effect.coil}
         on.input={input.set_coil(value)}
       />
     </label>
-    <button class="small" disabled={input.held.coil == 0} on.click={input.set_coil(0)}>
+    <button class="small" disabled={input.in_effect.coil == 0} on.click={input.set_coil(0)}>
       "Coil off"
     </button>
   </section>

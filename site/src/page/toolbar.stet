@@ -36,7 +36,7 @@ pub view Toolbar(caption: Str) {
     <div class="segmented" role="group" aria-label="Tools">
       for tool in Tool.all {
         <button
-          aria-pressed={tool == input.held.tool}
+          aria-pressed={tool == input.in_effect.tool}
           data-tip={tool.label}
           data-tip-keys={key_for(tool)}
           on.click={input.pick_up(tool)}
