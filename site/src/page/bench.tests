@@ -1,6 +1,6 @@
 import shading { Vec2, vec2 }
 import test_tabs { BrowserTab, TestColor, becomes_true, css, role, wait }
-import ../controls { Tool }
+import ../controls { Coil, Tool }
 import ../looking { Hue, colors_along, hue_of, look, open_bench, point_at }
 
 with test_tabs
@@ -45,12 +45,62 @@ fn film_fresh(tab: BrowserTab, wanted: Specimen, waits: [Duration]) -> List<Pict
   pictures
 }
 
-// The same, on a page that has never drawn another slab.
-fn film_plain(wanted: Specimen, waits: [Duration]) -> List<Picture> {
+// The same, on a page that has never drawn another slab. How a slab is cut depends on how many were
+// taken before it.
+fn film_plain(wanted: Specimen, waits: [Duration], taken_before: Int = 0) -> List<Picture> {
   tab = open_small_bench()
+  for _ in 0..taken_before { tab.click(wanted.label) }
   pictures = film_fresh(tab, wanted, waits)
   tab.close()
   pictures
+}
+
+type Spot = west_end | center | east_end
+
+fn Spot.at(self) -> Vec2 { vec2(24 + F32(Int(self)) * 40, 40) }
+
+// Everything that can happen to a slab.
+type Deed =
+  | hold(Tool, Spot)
+  | drag(Tool, Spot, Spot)
+  | swing(Coil)
+  | start_lesson
+  | swap_for(Specimen)
+  | lose_gpu
+
+fn carry_out(tab: BrowserTab, deed: Deed) {
+  match deed {
+    :hold(tool, spot) => hold(tab, tool, spot.at(), 500ms)
+    :drag(tool, from, to) => {
+      tab.click(role(:button, tool.label))
+      looking.stroke(tab, from.at(), to.at())
+      tab.pointer_up()
+    }
+    :swing(coil) => tab.type("Coil", "{coil}")
+    :start_lesson => if tab.is_visible("Show me") { tab.click("Show me") }
+    :swap_for(other) => tab.click(other.label)
+    :lose_gpu => {
+      tab.lose_gpu(missing_for: 1s)
+      wait(3s)
+    }
+  }
+
+  wait(500ms)
+  look(tab)
+}
+
+test "whatever came before it, a fresh slab looks as if it were the first" (
+  deeds: [Deed; 3],
+  wanted: Specimen,
+) {
+  set_time_limit(10m)
+  waits = [one_frame, 200ms]
+  plain = film_plain(wanted, waits, taken_before: deeds.count(deed => deed is :swap_for(_)))
+
+  tab = open_small_bench()
+  for deed in deeds { carry_out(tab, deed) }
+  expect film_fresh(tab, wanted, waits) == plain
+  tab.close()
 }
 
 test "a fresh slab has no orange disc where the last one was iced" {
