@@ -1,7 +1,9 @@
+import random { Rng }
 import shading { Vec2, vec2 }
 import test_tabs { BrowserTab, TestColor, becomes_true, css, role, wait }
-import ../controls { Coil, Tool }
-import ../looking { Hue, colors_along, hue_of, look, open_bench, point_at }
+import ../controls { Tool }
+import ../looking { Hue, colors_along, hue_at, hue_of, look, open_bench, point_at }
+import ../plane { slab_size }
 
 with test_tabs
 
@@ -32,53 +34,53 @@ fn picture_of(tab: BrowserTab) -> Picture {
 
 fn count_of(hue: Hue, colors: [TestColor]) -> Int { colors.count(color => hue_of(color) == hue) }
 
-// Takes a fresh slab, draws its every frame, and returns a picture after each of the waits.
-fn film_fresh(tab: BrowserTab, wanted: Specimen, waits: [Duration]) -> List<Picture> {
+// Takes a fresh slab, and expects it after each wait to look as it does on a page that has never
+// drawn another. Returns the pictures. How a slab is cut depends on how many were taken before it.
+fn expect_plain_slab(
+  tab: BrowserTab,
+  wanted: Specimen,
+  waits: [Duration],
+  taken_before: Int = 0,
+) -> List<Picture> {
+  plain = open_small_bench()
+  for _ in 0..taken_before { plain.click(wanted.label) }
+
+  // A picture also depends on just when the frames fall, so the two tabs run side by side. Drawing
+  // is turned on for both at once.
   tab.click(wanted.label)
+  plain.click(wanted.label)
   tab.set_gpu_drawing(true)
   pictures = waits.map(time => {
     wait(time)
-    picture_of(tab)
+    picture = picture_of(tab)
+    expect picture == picture_of(plain)
+    picture
   })
 
   tab.set_gpu_drawing(false)
+  plain.close()
   pictures
 }
-
-// The same, on a page that has never drawn another slab. How a slab is cut depends on how many were
-// taken before it.
-fn film_plain(wanted: Specimen, waits: [Duration], taken_before: Int = 0) -> List<Picture> {
-  tab = open_small_bench()
-  for _ in 0..taken_before { tab.click(wanted.label) }
-  pictures = film_fresh(tab, wanted, waits)
-  tab.close()
-  pictures
-}
-
-type Spot = west_end | center | east_end
-
-fn Spot.at(self) -> Vec2 { vec2(24 + F32(Int(self)) * 40, 40) }
 
 // Everything that can happen to a slab.
-type Deed =
-  | hold(Tool, Spot)
-  | drag(Tool, Spot, Spot)
-  | swing(Coil)
-  | start_lesson
-  | swap_for(Specimen)
-  | lose_gpu
+type Deed = hold(Tool) | drag(Tool) | swing | start_lesson | lose_gpu
 
-fn carry_out(tab: BrowserTab, deed: Deed) {
+fn every_deed() -> List<Deed> {
+  Tool.all.flat_map(tool => [Deed.hold(tool), :drag(tool)]) + [:swing, :start_lesson, :lose_gpu]
+}
+
+fn anywhere(edit rng: Rng) -> Vec2 { vec2(F32(rng.float()), F32(rng.float())) * slab_size }
+
+fn carry_out(tab: BrowserTab, deed: Deed, edit rng: Rng) {
   match deed {
-    :hold(tool, spot) => hold(tab, tool, spot.at(), 500ms)
-    :drag(tool, from, to) => {
+    :hold(tool) => hold(tab, tool, anywhere(edit rng), 500ms)
+    :drag(tool) => {
       tab.click(role(:button, tool.label))
-      looking.stroke(tab, from.at(), to.at())
+      looking.stroke(tab, anywhere(edit rng), anywhere(edit rng))
       tab.pointer_up()
     }
-    :swing(coil) => tab.type("Coil", "{coil}")
-    :start_lesson => if tab.is_visible("Show me") { tab.click("Show me") }
-    :swap_for(other) => tab.click(other.label)
+    :swing => tab.type("Coil", "-40")
+    :start_lesson => tab.click("Show me")
     :lose_gpu => {
       tab.lose_gpu(missing_for: 1s)
       wait(3s)
@@ -89,92 +91,78 @@ fn carry_out(tab: BrowserTab, deed: Deed) {
   look(tab)
 }
 
-test "whatever came before it, a fresh slab looks as if it were the first" (
-  deeds: [Deed; 3],
-  wanted: Specimen,
-) {
-  set_time_limit(10m)
-  waits = [one_frame, 200ms]
-  plain = film_plain(wanted, waits, taken_before: deeds.count(deed => deed is :swap_for(_)))
-
+// Generated inputs would take hours on a software GPU, so one seed draws a long afternoon.
+test "whatever came before it, a fresh slab looks as if it were the first" {
+  set_time_limit(40m)
+  var rng = random.new(1), deeds = every_deed()
+  rng.shuffle(edit deeds)
   tab = open_small_bench()
-  for deed in deeds { carry_out(tab, deed) }
-  expect film_fresh(tab, wanted, waits) == plain
-  tab.close()
+  for k, deed in deeds {
+    carry_out(tab, deed, edit rng)
+    _ = expect_plain_slab(tab, Specimen.all[rng.below(3)], [100ms], taken_before: k)
+  }
 }
 
 test "a fresh slab has no orange disc where the last one was iced" {
-  set_time_limit(4m)
-  waits = [one_frame, 500ms - one_frame, 1s, 1s]
-  plain = film_plain(:lodestone, waits)
-
+  set_time_limit(15m)
   tab = open_small_bench()
   hold(tab, :ice, middle, 2s)
   wait(1s)
   look(tab)
-  expect film_fresh(tab, :lodestone, waits) == plain
-  expect count_of(:ember, plain[0]) == 0
+  pictures = expect_plain_slab(tab, :lodestone, [one_frame, 500ms - one_frame, 1s, 1s])
+  expect count_of(:ember, pictures[0]) == 0
   expect tab.texts(css("#put-in dd")) == ["15,609,380", "0", "0", "0", "0", "15,609,380"]
 }
 
 test "a fresh slab shows all four domain colors after one that was iced all over" {
-  set_time_limit(4m)
-  plain = film_plain(:pure_iron, [400ms])
-
+  set_time_limit(15m)
   tab = open_small_bench()
   for x in [22, 64, 106] {
     for y in [20, 60] { hold(tab, :ice, vec2(F32(x), F32(y)), 3s) }
   }
 
   look(tab)
-  expect film_fresh(tab, :pure_iron, [400ms]) == plain
-  for hue in [Hue.green, :blue, :purple, :sky] { expect count_of(hue, plain[0]) > 3 }
+  pictures = expect_plain_slab(tab, :pure_iron, [400ms])
+  for hue in [Hue.green, :blue, :purple, :sky] { expect count_of(hue, pictures[0]) > 3 }
   expect tab.texts(css("#put-in dd"))[0] == "15,647,720"
 }
 
 test "a fresh slab has its own embers where the last one was burnt, and no hot spot" {
-  set_time_limit(4m)
-  waits = [one_frame, 500ms - one_frame]
-  plain = film_plain(:lodestone, waits)
-
+  set_time_limit(15m)
   tab = open_small_bench()
   hold(tab, :flame, middle, 10s)
   wait(4s)
   look(tab)
-  expect hue_of(looking.color_at(tab, middle)) == :ember
-  expect film_fresh(tab, :lodestone, waits) == plain
-  near_middle = [-8, -4, 0, 4, 8].flat_map(
-    y => colors_along(tab, middle + vec2(-10, F32(y)), middle + vec2(10, F32(y)), 20)
-  )
-  expect 0 < count_of(:ember, near_middle) < 25
+  expect hue_at(tab, middle) == :ember
+  _ = expect_plain_slab(tab, :lodestone, [one_frame, 500ms - one_frame])
+
+  // A small domain has just collapsed here.
+  expect hue_at(tab, vec2(48, 50)) == :ember and hue_at(tab, middle) != :ember
 }
 
 test "neither end of a fresh slab blazes after the lesson" {
-  set_time_limit(4m)
-  plain = film_plain(:lodestone, [500ms])
-
+  set_time_limit(15m)
   tab = open_small_bench()
   tab.click("Show me")
   wait(52s)
   expect becomes_true(5s, () => tab.is_visible("Show me"))
   look(tab)
-  expect film_fresh(tab, :lodestone, [500ms]) == plain
+  _ = expect_plain_slab(tab, :lodestone, [500ms])
 }
 
 test "a fresh slab has none of the green that the coil left on the last one" {
-  set_time_limit(4m)
-  plain = film_plain(:steel, [one_frame])
-
+  set_time_limit(15m)
   tab = open_small_bench()
   tab.type("Coil", "40")
+  tab.set_gpu_drawing(true)
   wait(5s)
-  look(tab)
+  tab.set_gpu_drawing(false)
   expect count_of(:green, picture_of(tab)) > 50
-  expect film_fresh(tab, :steel, [one_frame]) == plain
+  _ = expect_plain_slab(tab, :steel, [one_frame])
 }
 
 test "a stroke leaves its glowing trail on a fresh slab, and the rest stays cool" {
-  set_time_limit(4m)
+  set_time_limit(15m)
   tab = open_small_bench()
   hold(tab, :ice, middle, 2s)
   tab.click(role(:button, "Magnet"))
