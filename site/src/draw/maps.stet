@@ -1,7 +1,7 @@
 // Textures with a pixel for each cell. A cell can flip several times between two frames, so these
 // are smoothed in time and space, and walls glide where they would flicker.
 import gpu
-import graphics { Fragment, Frame, Texture }
+import graphics { Format, Fragment, Frame, RenderPass, Texture }
 import shading { Rgba, Vec2, rgba, transparent, vec2 }
 import ../plane { slab_size }
 import ../rules/cell { Heading, Matter }
@@ -19,12 +19,40 @@ pub data Maps {
   warmth: Texture,
 }
 
+// All that one frame leaves for the next. It describes one slab, so each slab needs its own.
+pub type Afterimage { headings: Trail, heat: Trail }
+
+pub fn Afterimage.new() -> Afterimage {
+  Afterimage { headings: Trail(:rgba16_float), heat: Trail(:rgba32_float) }
+}
+
+// A map that's drawn from the one before it. It begins transparent.
+type Trail { latest: Texture, spare: Texture }
+
+fn Trail.new(format: Format) -> Trail {
+  Trail {
+    latest: graphics.create_writable_texture(columns, rows, format: format),
+    spare: graphics.create_writable_texture(columns, rows, format: format),
+  }
+}
+
+fn Trail.advance(edit self, draw: fn(edit RenderPass, Texture)) -> Texture {
+  @spare.redraw(transparent, (edit pass) => draw(edit pass, @latest))
+  swap(edit @latest, edit @spare)
+  @latest
+}
+
 // `seconds` is the time since the last frame.
-pub fn Maps.new(edit frame: Frame, slab: Slab, seconds: F32) -> Maps {
+pub fn Maps.new(edit frame: Frame, edit afterimage: Afterimage, slab: Slab, seconds: F32) -> Maps {
   cells = gpu.Buffer.of(List.filled_by(site_count, site => pack(slab, site)))
-  headings = follow_headings(edit frame, cells, easing(seconds, 0.07))
-  heat =
-    follow_heat(edit frame, cells, usual_heat(slab), easing(seconds, 0.1), easing(seconds, 0.8))
+  headings = follow_headings(edit afterimage.headings, cells, easing(seconds, 0.07))
+  heat = follow_heat(
+    edit afterimage.heat,
+    cells,
+    usual_heat(slab),
+    easing(seconds, 0.1),
+    easing(seconds, 0.8),
+  )
   matter = frame.render_to_texture(columns, rows, transparent, (edit pass) => {
     pass.fill(pixel => {
       cell = cell_under(pixel, cells)
@@ -70,8 +98,8 @@ fn Packed.heat(self) -> F32 { F32(@bits / 16) }
 // How far to move toward a new value, so as to trail it by `lag` seconds at any frame rate.
 fn easing(seconds: F32, lag: F32) -> F32 { 1 - shading.exp(-seconds / lag) }
 
-fn follow_headings(edit frame: Frame, cells: gpu.Buffer<u32>, ease: F32) -> Texture {
-  frame.render_to_persistent_texture(0, columns, rows, (edit pass, last) => {
+fn follow_headings(edit trail: Trail, cells: gpu.Buffer<u32>, ease: F32) -> Texture {
+  trail.advance((edit pass, last) => {
     pass.fill_with_alpha(:replace, pixel => {
       cell = cell_under(pixel, cells)
       now = rgba(cell.points(:east), cell.points(:south), cell.points(:west), cell.points(:north))
@@ -87,13 +115,13 @@ fn follow_headings(edit frame: Frame, cells: gpu.Buffer<u32>, ease: F32) -> Text
 
 // Alpha is the heat of a moment ago. It changes too slowly for a 16-bit float to follow.
 fn follow_heat(
-  edit frame: Frame,
+  edit trail: Trail,
   cells: gpu.Buffer<u32>,
   usual: F32,
   quick: F32,
   slow: F32,
 ) -> Texture {
-  frame.render_to_persistent_texture(1, columns, rows, format: :rgba32_float, (edit pass, last) => {
+  trail.advance((edit pass, last) => {
     pass.fill_with_alpha(:replace, pixel => {
       heat = cell_under(pixel, cells).heat()
       before = last.load(pixel.column(), pixel.row())

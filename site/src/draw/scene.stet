@@ -10,15 +10,21 @@ import ./cursor
 import ./filings { Filing }
 import ./iron
 import ./magnets
-import ./maps { Maps }
+import ./maps { Afterimage, Maps }
 import ./shapes { coverage, rounded_box }
 
 // `seconds` is the time since the last frame.
-pub fn draw(canvas: HTMLCanvasElement, world: World, scattered: gpu.Buffer<Filing>, seconds: F32) {
+pub fn draw(
+  canvas: HTMLCanvasElement,
+  world: World,
+  edit afterimage: Afterimage,
+  scattered: gpu.Buffer<Filing>,
+  seconds: F32,
+) {
   var frame = Frame.new(canvas)
   camera = plane.camera(F32(frame.width) / F32(frame.height))
   pixel_size = camera.size.y / F32(frame.height)
-  maps = Maps(edit frame, world.slab, seconds)
+  maps = Maps(edit frame, edit afterimage, world.slab, seconds)
   time = F32(world.steps % 100_000) / F32(steps_per_second)
   magnet = world.magnet
   blocks = gpu.Buffer.of(filings.blocks_of(world.slab))

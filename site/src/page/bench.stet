@@ -3,6 +3,7 @@ import browser
 import gpu
 import graphics
 import ../draw/filings { Filing }
+import ../draw/maps { Afterimage }
 import ../draw/scene
 import ../history { History }
 import ../readings { Reading }
@@ -21,6 +22,9 @@ var screen: HTMLCanvasElement? = none
 var has_gpu: Bool? = none
 var scattered: gpu.Buffer<Filing>? = none
 
+// This is dropped along with its slab or its GPU, and the next frame makes a new one.
+var afterimage: Afterimage? = none
+
 pub fn fetch(wanted: Specimen) {
   input.set_coil(0)
   @specimen = wanted
@@ -35,6 +39,7 @@ task find_gpu {
       @scattered = gpu.Buffer.of(filings.scatter())
       await gpu.lost()
       @scattered = none
+      @afterimage = none
       @has_gpu = none
     }
 
@@ -49,6 +54,7 @@ task play {
 
   var world = World(@specimen, @seed)
   @path = History()
+  @afterimage = none
   take_reading(world)
   var last_frame = await Window.next_frame(), unspent = step_seconds / 4.0
   loop {
@@ -66,7 +72,9 @@ task play {
 
     if @scattered is some(scattered) {
       graphics.resize_to_display(canvas)
-      scene.draw(canvas, world, scattered, F32(seconds))
+      var kept = @afterimage else Afterimage()
+      scene.draw(canvas, world, edit kept, scattered, F32(seconds))
+      @afterimage = kept
     }
   }
 }
