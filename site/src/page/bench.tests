@@ -174,3 +174,14 @@ test "a stroke leaves its glowing trail on a fresh slab, and the rest stays cool
   expect count_of(:ember, colors_along(tab, vec2(40, 22), vec2(90, 22), 20)) > 8
   expect count_of(:ember, colors_along(tab, vec2(49, 48), vec2(79, 48), 20)) < 5
 }
+
+test "a last-moment tap on one slab doesn't land on the next" {
+  set_time_limit(15m)
+  tab = open_small_bench()
+  tab.click(role(:button, "Flame"))
+  point_at(tab, middle)
+  tab.pointer_down()
+  tab.pointer_up()
+  _ = expect_plain_slab(tab, :lodestone, [200ms])
+  expect tab.texts(css("#put-in dd"))[1..5] == ["0", "0", "0", "0"]
+}
