@@ -25,6 +25,8 @@ fn hold(tab: BrowserTab, tool: Tool, at: Vec2, time: Duration) {
   tab.pointer_up()
 }
 
+fn tap(tab: BrowserTab, tool: Tool, at: Vec2) { hold(tab, tool, at, 0ms) }
+
 // The colors at a grid of places across the slab.
 type Picture = List<TestColor>
 
@@ -63,10 +65,11 @@ fn expect_plain_slab(
 }
 
 // Everything that can happen to a slab.
-type Deed = hold(Tool) | drag(Tool) | swing | start_lesson | lose_gpu
+type Deed = hold(Tool) | drag(Tool) | tap(Tool) | swing | start_lesson | lose_gpu
 
 fn every_deed() -> List<Deed> {
-  Tool.all.flat_map(tool => [Deed.hold(tool), :drag(tool)]) + [:swing, :start_lesson, :lose_gpu]
+  Tool.all.flat_map(tool => [Deed.hold(tool), :drag(tool), :tap(tool)])
+    + [:swing, :start_lesson, :lose_gpu]
 }
 
 fn anywhere(edit rng: Rng) -> Vec2 { vec2(F32(rng.float()), F32(rng.float())) * slab_size }
@@ -78,6 +81,11 @@ fn carry_out(tab: BrowserTab, deed: Deed, edit rng: Rng) {
       tab.click(role(:button, tool.label))
       looking.stroke(tab, anywhere(edit rng), anywhere(edit rng))
       tab.pointer_up()
+    }
+    :tap(tool) => {
+      // No time passes, so this is still on its way when the next slab is taken.
+      tap(tab, tool, anywhere(edit rng))
+      return
     }
     :swing => tab.type("Coil", "-40")
     :start_lesson => tab.click("Show me")
@@ -178,10 +186,7 @@ test "a stroke leaves its glowing trail on a fresh slab, and the rest stays cool
 test "a last-moment tap on one slab doesn't land on the next" {
   set_time_limit(15m)
   tab = open_small_bench()
-  tab.click(role(:button, "Flame"))
-  point_at(tab, middle)
-  tab.pointer_down()
-  tab.pointer_up()
+  tap(tab, :flame, middle)
   _ = expect_plain_slab(tab, :lodestone, [200ms])
   expect tab.texts(css("#put-in dd"))[1..5] == ["0", "0", "0", "0"]
 }
