@@ -27,6 +27,7 @@ var afterimage: Afterimage? = none
 
 pub fn fetch(wanted: Specimen) {
   input.set_coil(0)
+  input.forget_unseen_press()
   @specimen = wanted
   @seed = @seed +% 1
 }

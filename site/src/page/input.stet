@@ -30,6 +30,8 @@ pub fn press(event: PointerEvent) {
 
 pub fn release() { @held.is_pressed = false }
 
+pub fn forget_unseen_press() { @unseen_press = none }
+
 pub fn leave() { @held.pointer = none }
 
 pub fn pick_up(tool: Tool) {
