@@ -11,7 +11,7 @@ A slab of 10,240 tiny magnets, written in Stet and drawn by WebGPU. Each points 
 - **Swing the coil,** which puts one field across the whole slab, and watch the plot trace a hysteresis loop.
 - **Sprinkle flaws** or mend them, and add or remove heat with the **flame** and the **ice**. The number keys pick a tool.
 - **Press "Show me"** for a minute's lesson, which works the same tools and goes in the same books.
-- **Take a fresh slab** of pure iron, lodestone or hard steel, which opens fresh books.
+- **Take a fresh slab** of pure iron, lodestone or hard steel, which opens fresh books. From its first frame it shows only its own domains, walls and heat.
 
 ## The rules
 A wall costs 100 units for each cell's length of it, or 120 between opposite headings, and nothing beside a flaw. A cell's energy is also lower when it points along the field. The cells of the outermost ring are set fast, and run along the edge.
@@ -23,13 +23,15 @@ These are **proved** of the code in site/src/rules, for every call that returns.
 - A trade leaves both cells' heat between the two amounts that they had.
 
 These are **only tested**:
-- The ledger changes only when a person uses a tool or the coil. Left alone, the slab keeps its total.
+- The ledger changes only when the pointer acts, and the coil's slider and the lesson count as the pointer. Left alone, the slab keeps its total.
 - Cells do flip, walls snag on flaws, heat spreads evenly, and a stroke magnetizes and warms the slab.
-- The picture, and the figures on the page.
+- What was done to an earlier slab never shows in the picture of a fresh one. The tests compare it with the same slab on a page that has drawn no other.
+- Heat that a slab really gains, from a stroke, a jumping wall or the flame, glows.
+- The rest of the picture, and the figures on the page.
 
 The glow is like a thermal camera's. It shows what's warmer than most of the slab or has just warmed, as well as what's very hot. The magnet's field is simpler than a real one: it points one way, and the arcs around the bar are only a sketch.
 
 ## The code
-In site/src, rules/ has the physics in whole numbers, starting from slab.stet. world.stet applies the pointer to it, draw/ has the shaders, and page/ has the controls and instruments.
+In site/src, rules/ has the physics in whole numbers, starting from slab.stet. world.stet applies the pointer to it, draw/ has the shaders, and page/ has the controls and instruments. Whatever one frame leaves for the next belongs in draw/maps.stet's `Afterimage`, which is dropped with its slab.
 
 The page uses Stet's look and icons. It leaves out extra/data_table, since the books are two short lists with nothing to sort, and extra/zoomable, since dragging has to move the tools. The layout is fixed, so it has no extra/panes.
