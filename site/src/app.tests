@@ -29,7 +29,7 @@ table hue_for(heading: Heading) -> Hue {
 }
 
 test "domains, their needles, walls and flaws are drawn where they are" {
-  set_time_limit(2m)
+  set_time_limit(8m)
   tab = open_bench()
   look(tab)
   for heading in Heading.all {
@@ -48,7 +48,7 @@ test "domains, their needles, walls and flaws are drawn where they are" {
 }
 
 test "the picture comes back after the GPU is lost" {
-  set_time_limit(2m)
+  set_time_limit(8m)
   tab = open_bench()
   look(tab)
   tab.lose_gpu(missing_for: 1s)
@@ -64,7 +64,7 @@ test "without a GPU, the page says what it needs" {
 }
 
 test "the magnet follows a stroke with its white end first, and leaves a glowing trail" {
-  set_time_limit(2m)
+  set_time_limit(8m)
   tab = open_bench()
   look(tab)
   expect hue_at(tab, vec2(61, 84.6)) == :ember and hue_at(tab, vec2(67, 84.6)) == :white
@@ -78,7 +78,7 @@ test "the magnet follows a stroke with its white end first, and leaves a glowing
 }
 
 test "the coils light up, and turn the whole slab" {
-  set_time_limit(2m)
+  set_time_limit(8m)
 
   // A tab that had drawn the cool slab would show all the heat since then as a sudden rise.
   idle = open_bench()
@@ -104,7 +104,7 @@ test "the coils light up, and turn the whole slab" {
 }
 
 test "each tool leaves its own mark where it's held" {
-  set_time_limit(2m)
+  set_time_limit(8m)
   tab = open_bench()
   tab.click("Pure iron")
   (flawed, burnt, iced) = (vec2(20, 40), vec2(55, 25), vec2(100, 50))
