@@ -16,6 +16,7 @@ pub fn flip_squares(edit cells: Cells, edit stores: Stores, turn: Square, seed: 
   spec cells_before = old cells
   spec stores_before = old stores
   claim magnetic_energy(cells) + stores.sum() == magnetic_energy(cells_before) + stores_before.sum()
+  claim only_iron_turned(cells_before, cells)
   claim no_neighbors_flipped(cells_before, cells)
   claim each_paid_in_full(cells_before, stores_before, cells, stores)
 
@@ -46,6 +47,14 @@ pub fn flip_squares(edit cells: Cells, edit stores: Stores, turn: Square, seed: 
     flipped = Cell { ..cells[site], heading }
     stores[site] -= cost_of(cells, site, flipped)
     cells[site] = flipped
+  }
+}
+
+// Nothing but headings changed, and not those of a flaw, the crust or the outermost ring.
+pub spec fn only_iron_turned(before: Cells, after: Cells) -> Bool {
+  every site in 0..site_count {
+    after[site] == Cell { ..before[site], heading: after[site].heading }
+      and (after[site] == before[site] or (before[site].matter == :iron and is_inner(site)))
   }
 }
 

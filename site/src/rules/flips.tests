@@ -1,5 +1,6 @@
 import ./cell { Field, Matter }
 import ./lattice { site_at }
+import ./slab { Slab }
 
 const middle = site_at(60, 40)
 
@@ -33,6 +34,30 @@ test "in a very hot slab thousands flip at once, but never side by side" {
   for site in 0..site_count - columns {
     if cells[site].heading == :east { continue }
     expect cells[site + 1].heading == :east and cells[site + columns].heading == :east
+  }
+}
+
+test "however hot it is, flaws and the outermost ring hold still, and all the rest can turn" {
+  before: Cells = List.filled_by(site_count, site => Cell {
+    heading: :east,
+    matter: if site % 7 == 0 { :flaw } else { :iron },
+  })
+
+  var slab = Slab(before, each_holding(1_000_000_000), 1)
+  var has_turned = List.filled(site_count, false)
+  for _ in 0..60 {
+    slab.flip()
+    for site, cell in slab.cells {
+      if cell != before[site] { has_turned[site] = true }
+    }
+  }
+
+  for row in 0..80 {
+    for column in 0..128 {
+      site = site_at(column, row)
+      is_free = 1 <= row <= 78 and 1 <= column <= 126 and before[site].matter == :iron
+      expect has_turned[site] == is_free
+    }
   }
 }
 

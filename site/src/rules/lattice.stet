@@ -25,3 +25,12 @@ pub fn is_inner(site: Site) -> Bool {
 pub spec fn are_adjacent(a: Site, b: Site) -> Bool {
   (column_of(a) - column_of(b)).abs() + (row_of(a) - row_of(b)).abs() == 1
 }
+
+// The laws and the code both find their way by these functions, so a slip in one would go unseen.
+pub proof fn sites_form_a_rectangle(column: Int, row: Int) {
+  require 0 <= column < columns and 0 <= row < rows
+
+  spec site = site_at(column, row)
+  claim column_of(site) == column and row_of(site) == row
+  claim is_inner(site) == (column != 0 and row != 0 and column != columns - 1 and row != rows - 1)
+}

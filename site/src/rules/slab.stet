@@ -3,7 +3,7 @@
 import ./cell { Cell, Field }
 import ./dice
 import ./energy { Cells, cost_of, magnetic_energy }
-import ./flips { each_paid_in_full, no_neighbors_flipped }
+import ./flips { each_paid_in_full, no_neighbors_flipped, only_iron_turned }
 import ./heat { Heat, Stores }
 import ./lattice { Site, is_inner }
 
@@ -51,6 +51,7 @@ pub fn Slab.audit(self) -> Audit {
 // Lets one instant pass.
 pub fn Slab.flip(edit self) {
   claim @ledger == old @ledger
+  claim only_iron_turned(old @cells, @cells)
   claim no_neighbors_flipped(old @cells, @cells)
   claim each_paid_in_full(old @cells, old @stores, @cells, @stores)
 
