@@ -26,10 +26,12 @@ pub data MagneticEnergy { in_walls: Int, in_field: Int }
 
 pub fn measure(cells: Cells) -> MagneticEnergy {
   claim result.in_walls + result.in_field == magnetic_energy(cells)
+  claim result.in_field == cells.sum(cell => cell.field_energy())
 
   var in_walls = 0, in_field = 0
   for site in 0..site_count {
     invariant in_walls + in_field == energy_before(cells, site)
+    invariant in_field == cells[..site].sum(cell => cell.field_energy())
 
     in_walls += walls_of(cells, site)
     in_field += cells[site].field_energy()

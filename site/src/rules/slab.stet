@@ -29,6 +29,9 @@ pub type Slab {
   claim magnetic_energy(@cells) + @stores.sum() == @ledger.balance()
 
 pub fn Slab.new(take cells: Cells, take stores: Stores, seed: u32) -> Slab {
+  claim result.cells == old cells and result.stores == old stores
+  claim result.ledger == Ledger { opening: result.ledger.opening }
+
   magnetic = energy.measure(cells)
   ledger = Ledger { opening: magnetic.in_walls + magnetic.in_field + stores.sum() }
   Slab { cells, stores, ledger, seed }
@@ -41,6 +44,9 @@ pub fn Audit.total(self) -> Int { @in_walls + @in_field + @as_heat }
 
 pub fn Slab.audit(self) -> Audit {
   claim result.total() == @ledger.balance()
+  claim result.as_heat == @stores.sum()
+  claim result.in_field == @cells.sum(cell => cell.field_energy())
+  claim result.in_walls + result.in_field == magnetic_energy(@cells)
 
   magnetic = energy.measure(@cells)
   Audit { in_walls: magnetic.in_walls, in_field: magnetic.in_field, as_heat: @stores.sum() }
