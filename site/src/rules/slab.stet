@@ -4,7 +4,7 @@ import ./cell { Cell, Field }
 import ./dice
 import ./energy { Cells, cost_of, magnetic_energy }
 import ./flips { each_paid_in_full, no_neighbors_flipped, only_iron_turned }
-import ./heat { Heat, Stores }
+import ./heat { Heat, Stores, comes_by_trades, has_no_new_extremes, pair_count }
 import ./lattice { Site, is_inner }
 
 // The energy that a slab began with, and what each kind of touch has added since. What a touch
@@ -68,6 +68,8 @@ pub fn Slab.flip(edit self) {
 
 pub fn Slab.trade_heat(edit self) {
   claim @ledger == old @ledger and @cells == old @cells
+  claim comes_by_trades(old @stores, @stores, pair_count)
+  claim has_no_new_extremes(old @stores, @stores)
 
   heat.spread(edit @stores, dice.roll(~@seed, @instant))
 }
