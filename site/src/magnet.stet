@@ -1,6 +1,6 @@
 // The bar magnet, which follows the pointer and turns to face the way that it's going.
 import math { pi }
-import shading { Vec2, direction, modulo, saturate, smoothstep, vec2 }
+import shading { Vec2, direction, modulo, smoothstep, vec2 }
 import ./controls { Tool }
 import ./plane { slab_size }
 
@@ -13,17 +13,27 @@ const resting_place = vec2(slab_size.x / 2, slab_size.y + 4.6)
 // In cells for each step. Any faster, and it would outrun the wall that it's pushing.
 const top_speed: F32 = 2.6
 
-// `closeness` is 0 when it's held clear of the slab, and 1 when it's touching.
-pub data Magnet { at: Vec2 = resting_place, angle: F32 = 0, closeness: F32 = 0 }
+// It comes down a notch at each step, and goes up the same way.
+const notch_count = 4
+type Notches = u32 where it <= notch_count
+
+pub data Magnet { at: Vec2 = resting_place, angle: F32 = 0, lowered: Notches = 0 }
+
+pub fn Magnet.is_clear(self) -> Bool { @lowered == 0 }
+
+// This is 0 when it's held clear of the slab, and 1 when it's touching.
+pub fn Magnet.closeness(self) -> F32 { F32(@lowered) / notch_count }
 
 pub fn Magnet.follow(edit self, pointer: Vec2?, is_pressed: Bool) {
+  claim (is_pressed and pointer is not none) or @lowered == max(old @lowered - 1, 0)
+
   if is_pressed and pointer is some(goal) {
     // A finger that lands somewhere new hasn't stroked the slab on its way there.
-    if @closeness == 0 { @at = goal }
-    @closeness = saturate(@closeness + 0.25)
+    if @is_clear() { @at = goal }
+    @lowered = min(@lowered + 1, notch_count)
     @slide_toward(goal)
-  } else if @closeness > 0 {
-    @closeness = saturate(@closeness - 0.25)
+  } else if not @is_clear() {
+    @lowered -= 1
   } else {
     @at = @at.mix(pointer else resting_place, 0.3)
     if pointer is none {
@@ -47,5 +57,5 @@ fn Magnet.turn_toward(edit self, angle: F32, fraction: F32) {
 pub fn Magnet.field_at(self, place: Vec2) -> Vec2 {
   distance = (place - @at).length()
   if distance >= reach { return Vec2.zero() }
-  direction(@angle) * (strength * @closeness * smoothstep(reach, reach * 0.35, distance))
+  direction(@angle) * (strength * @closeness() * smoothstep(reach, reach * 0.35, distance))
 }

@@ -59,7 +59,7 @@ fn World.move_magnet(edit self, controls: Controls) {
   pointer = if controls.tool == :magnet { controls.pointer } else { none }
   @magnet.follow(pointer, controls.is_pressed)
   for pose in [before, @magnet] {
-    if pose.closeness == 0 { continue }
+    if pose.is_clear() { continue }
     for site in sites_within(pose.at, reach) { @update_field(site) }
   }
 }

@@ -12,12 +12,12 @@ pub fn bar_quad(magnet: Magnet) -> Quad { Quad.square(magnet.at, 18) }
 
 // The color is premultiplied. A lifted magnet looks larger, and its shadow is softer.
 pub fn bar_color(magnet: Magnet, at: Vec2, pixel_size: F32, time: F32) -> Rgba {
-  (forward, height) = (direction(magnet.angle), 1 - magnet.closeness)
+  (forward, height) = (direction(magnet.angle), 1 - magnet.closeness())
   local = seen_along(at - magnet.at, forward) / (1 + height * 0.08)
   fallen = seen_along(at - magnet.at - vec2(0.5, 0.8) * (1 + height * 1.5), forward)
   shadow =
     black.opaque() * (smoothstep(1 + height * 1.5, -1, rounded_box(fallen, half_bar, 1)) * 0.7)
-  lines = rgb(0.8, 0.9, 1).opaque() * (field_lines(local, time) * magnet.closeness)
+  lines = rgb(0.8, 0.9, 1).opaque() * (field_lines(local, time) * magnet.closeness())
   edge = rounded_box(local, half_bar, 0.7)
   bar = paint(local, edge, pixel_size).opaque() * coverage(edge, pixel_size)
   over(bar, over(lines, shadow))
