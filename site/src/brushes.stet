@@ -7,13 +7,21 @@ import ./plane { center_of, sites_within }
 import ./rules/heat { Heat }
 import ./rules/lattice { Site }
 import ./rules/slab { Slab }
-import ./specimens { flaw_radius }
+import ./specimens { flaw_radius, has_its_crust }
 
 // The heat that a cell would come to if the tool were held on it.
 const flame_heat = 9000
 const ice_heat = 600
 
 pub fn apply(tool: Tool, edit slab: Slab, at: Vec2, edit rng: Rng) {
+  spec before = old slab.ledger
+  claim slab.ledger.opening == before.opening and slab.ledger.by_field == before.by_field
+  claim slab.ledger.by_flaws == before.by_flaws or tool is :flaws | :mend
+  claim slab.ledger.by_warming == before.by_warming or tool == :flame
+  claim slab.ledger.by_cooling == before.by_cooling or tool == :ice
+  claim slab.ledger.by_warming >= before.by_warming and slab.ledger.by_cooling <= before.by_cooling
+  claim if has_its_crust(old slab.cells) { has_its_crust(slab.cells) }
+
   if tool == :flaws { sprinkle(edit slab, at, edit rng) }
   for site in sites_within(at, tool.radius) {
     match tool {

@@ -22,3 +22,7 @@ pub data Controls {
   is_pressed: Bool = false,
   coil: Coil = 0,
 }
+
+pub spec fn Controls.is_using(self, tool: Tool) -> Bool {
+  @tool == tool and @is_pressed and @pointer is not none
+}

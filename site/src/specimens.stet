@@ -21,6 +21,8 @@ const patch_count = 170
 data Patch { center: Vec2, heading: Heading }
 
 pub fn Specimen.cut(self, seed: u32) -> Slab {
+  claim has_its_crust(result.cells)
+
   var rng = random.new(seed)
   patches = List.filled_by(patch_count, k => Patch {
     center: anywhere(edit rng),
@@ -53,9 +55,22 @@ fn first_cell(site: Site, patches: [Patch]) -> Cell {
   Cell { heading: nearest.heading }
 }
 
+// The outermost ring is crust that runs along the edge, and no other cell is crust.
+pub spec fn has_its_crust(cells: Cells) -> Bool {
+  every site in 0..site_count {
+    if is_inner(site) {
+      cells[site].matter != :crust
+    } else {
+      cells[site] == Cell { heading: along_edge(site), matter: :crust }
+    }
+  }
+}
+
 // As in real iron, the magnets at the surface run along it. They give each heading a foothold from
 // which a domain can grow again.
 fn along_edge(site: Site) -> Heading {
+  claim if row_of(site) == 0 or row_of(site) == rows - 1 { result.y == 0 } else { result.x == 0 }
+
   if row_of(site) == 0 { return :east }
   if row_of(site) == rows - 1 { return :west }
   if column_of(site) == 0 { :north } else { :south }

@@ -5,9 +5,10 @@ import ./controls { Coil, Controls }
 import ./magnet { Magnet, reach }
 import ./plane { InnerSite, center_of, sites_within }
 import ./rules/cell { Field }
+import ./rules/energy { magnetic_energy }
 import ./rules/lattice { is_inner, site_count }
-import ./rules/slab { Slab }
-import ./specimens { Specimen }
+import ./rules/slab { Ledger, Slab }
+import ./specimens { Specimen, has_its_crust }
 
 pub const steps_per_second = 60
 const instants_per_step = 8
@@ -22,12 +23,38 @@ pub type World {
   rng: Rng,
   is_touched: Bool = false,
 }
+  claim has_its_crust(@slab.cells)
 
 pub fn World.new(specimen: Specimen, seed: u32) -> World {
+  claim result.slab.ledger == Ledger { opening: energy_of(result.slab) }
+  claim result.magnet.is_clear() and result.coil == 0
+
   World { slab: specimen.cut(seed), rng: random.stream(seed, 1) }
 }
 
 pub fn World.step(edit self, controls: Controls) {
+  spec before = old @slab.ledger
+  spec is_field_steady =
+    controls.coil == old @coil and old @magnet.is_clear() and not controls.is_using(:magnet)
+
+  // Left alone, the slab keeps its energy, wherever the pointer hovers and whatever it holds.
+  claim if is_field_steady and not controls.is_pressed { energy_of(@slab) == energy_of(old @slab) }
+
+  // Each line of the ledger moves only while its own tool is at work.
+  claim @slab.ledger.opening == before.opening
+  claim @slab.ledger.by_field == before.by_field or not is_field_steady
+  claim @slab.ledger.by_flaws == before.by_flaws
+    or controls.is_using(:flaws)
+    or controls.is_using(:mend)
+  claim @slab.ledger.by_warming == before.by_warming
+    or (controls.is_using(:flame) and @slab.ledger.by_warming > before.by_warming)
+  claim @slab.ledger.by_cooling == before.by_cooling
+    or (controls.is_using(:ice) and @slab.ledger.by_cooling < before.by_cooling)
+
+  // So the field is steady again within four steps of letting go.
+  claim @coil == controls.coil
+  claim controls.is_using(:magnet) or @magnet.lowered == max(old @magnet.lowered - 1, 0)
+
   if controls.is_pressed or controls.coil != 0 { @is_touched = true }
   @move_magnet(controls)
   @set_coil(controls.coil)
@@ -35,6 +62,8 @@ pub fn World.step(edit self, controls: Controls) {
   @pass_time()
   @hand = controls
 }
+
+spec fn energy_of(slab: Slab) -> Int { magnetic_energy(slab.cells) + slab.stores.sum() }
 
 fn World.use_brush(edit self, controls: Controls) {
   at = controls.pointer else return

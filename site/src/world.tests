@@ -1,4 +1,5 @@
 import shading { Vec2, vec2 }
+import ./controls { Tool }
 import ./rules/cell { Heading }
 
 const middle = vec2(64, 40)
@@ -27,6 +28,50 @@ test "unless it's pressed on, the slab changes but its energy doesn't" {
   world.run(30, Controls { pointer: middle })
   expect world.slab.audit() != before
   expect world.slab.audit().total() == before.total()
+}
+
+test "a tool that only hovers, or is pressed off the bench, leaves the books alone" {
+  tool = each(Tool.all)
+  var world = World(:lodestone, 1)
+  before = copy world.slab.ledger
+  for k in 0..10 { world.step(Controls { tool, pointer: middle + F32(k) }) }
+  world.run(5, Controls { tool, is_pressed: true })
+  expect world.slab.ledger == before
+
+  // It takes a few flaws for one to land on a wall, and elsewhere they're free.
+  world.run(20, Controls { tool, pointer: middle, is_pressed: true })
+  expect world.slab.ledger != before
+}
+
+test "a steady coil turns cells, but puts in nothing more" {
+  var world = World(:lodestone, 1)
+  world.step(Controls { coil: 30 })
+  before = world.slab.audit()
+  expect world.slab.ledger.by_field != 0
+  world.run(30, Controls { coil: 30, pointer: middle })
+  expect world.slab.audit().in_field < before.in_field - 50_000
+  expect world.slab.audit().total() == before.total()
+}
+
+test "the books close four steps after a stroke, whether it's let go or the tool is changed" {
+  afterward = each(
+    Controls {},
+    Controls { pointer: middle },
+    Controls { is_pressed: true },
+    Controls { tool: :mend, pointer: middle, is_pressed: true },
+  )
+
+  var world = World(:pure_iron, 1)
+  for k in 0..10 {
+    world.step(Controls { pointer: middle + F32(k), is_pressed: true })
+  }
+
+  world.run(3, afterward)
+  lifting = copy world.slab.ledger
+  world.step(afterward)
+  lifted = copy world.slab.ledger
+  world.run(20, afterward)
+  expect lifting != lifted and world.slab.ledger == lifted
 }
 
 test "a stroke leaves cells pointing the way that it went, and no field behind" {
