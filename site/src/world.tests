@@ -102,3 +102,66 @@ test "the books balance wherever the pointer goes" (moves: [(i8, i8, Bool, Coil)
     expect world.slab.audit().total() == world.slab.ledger.balance()
   }
 }
+
+// A tool that's held at an offset from the slab's middle, or off the bench, for up to five steps.
+data Gesture { tool: Tool, offset: (i8, i8)?, is_pressed: Bool, coil: Coil?, steps: Steps }
+type Steps = Int where 1 <= it <= 5
+type Gestures = List<Gesture> where it.size <= 8
+
+test "any run of gestures leaves true books and true fields" (
+  specimen: Specimen,
+  seed: u32,
+  gestures: Gestures,
+) {
+  set_time_limit(5m)
+  var world = World(specimen, seed), controls = Controls {}, steps_since_stroke = 99
+  for gesture in gestures {
+    controls = Controls {
+      tool: gesture.tool,
+      pointer: gesture.offset.map(((x, y)) => middle + vec2(F32(x), F32(y)) * 0.6),
+      is_pressed: gesture.is_pressed,
+      coil: gesture.coil else controls.coil,
+    }
+
+    for _ in 0..gesture.steps {
+      before = copy world
+      world.step(controls)
+      is_acting = controls.is_pressed and controls.pointer is not none
+      steps_since_stroke = if is_acting and controls.tool == :magnet {
+        0
+      } else {
+        steps_since_stroke + 1
+      }
+
+      if not is_acting and steps_since_stroke > 4 and controls.coil == before.coil {
+        expect world.slab.ledger == before.slab.ledger
+      }
+
+      expect world.slab.audit().total() == world.slab.ledger.balance()
+      expect_true_fields(world, controls.coil)
+      expect_flaws_only_from_tools(before.slab, world.slab, controls)
+    }
+  }
+}
+
+// The world updates only the cells near the magnet, which could leave a stale field behind it.
+fn expect_true_fields(world: World, coil: Coil) {
+  for site, cell in world.slab.cells {
+    pull = if is_inner(site) {
+      world.magnet.field_at(center_of(site)) + vec2(F32(coil), 0)
+    } else {
+      Vec2.zero()
+    }
+
+    expect (F32(cell.field.x) - pull.x).abs() <= 0.5 and (F32(cell.field.y) - pull.y).abs() <= 0.5
+  }
+}
+
+fn expect_flaws_only_from_tools(before: Slab, after: Slab, controls: Controls) {
+  for site, cell in after.cells {
+    if cell.matter == before.cells[site].matter { continue }
+    expect controls.is_pressed
+      and controls.tool == if cell.matter == :flaw { :flaws } else { :mend }
+    expect controls.pointer is some(at) and (center_of(site) - at).length() < 11
+  }
+}
