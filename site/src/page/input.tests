@@ -1,0 +1,102 @@
+// The world is proved to keep its energy unless it's told of a press. These test what it's told.
+import test_tabs { BrowserTab, css, open_tab, role, wait }
+
+with test_tabs
+
+const canvas = css("canvas")
+const untouched: List<Text> = ["0", "0", "0", "0"]
+
+// The books' lines for the magnets, the flaws, the flame and the ice.
+fn put_in(tab: BrowserTab) -> List<Text> { tab.texts(css("#put-in dd"))[1..5] }
+
+fn hover_about(tab: BrowserTab) {
+  for k in 0..4 {
+    tab.point_at(canvas, 260.0 + F64(k) * 40.0, 250.0)
+    wait(100ms)
+  }
+}
+
+fn expect_books_at_rest(tab: BrowserTab) {
+  wait(200ms)
+  before = put_in(tab)
+  hover_about(tab)
+  expect put_in(tab) == before
+}
+
+test "neither hovering nor the right button goes in the books" {
+  set_time_limit(2m)
+  tab = open_tab("/")
+  for tool in Tool.all {
+    tab.click(role(:button, tool.label))
+    hover_about(tab)
+    tab.right_click(canvas)
+    wait(100ms)
+  }
+
+  expect put_in(tab) == untouched
+}
+
+type Ending = lift | lift_off_the_bench | lift_finger | cancel_touch
+
+test "a tool works for as long as it's held, and stops however it's let go" {
+  set_time_limit(2m)
+  (tool, ending) = (each("Magnet", "Flame"), each(Ending.all))
+  tab = open_tab("/")
+  tab.click(role(:button, tool))
+  is_finger = ending is :lift_finger | :cancel_touch
+  if is_finger {
+    tab.finger_down(canvas, 300.0, 250.0)
+  } else {
+    tab.point_at(canvas, 300.0, 250.0)
+    tab.pointer_down()
+  }
+
+  wait(200ms)
+  early = put_in(tab)
+  if is_finger { tab.finger_move(canvas, 400.0, 250.0) } else { tab.point_at(canvas, 400.0, 250.0) }
+  wait(200ms)
+  expect early != untouched and put_in(tab) != early
+
+  match ending {
+    :lift => tab.pointer_up()
+    :lift_off_the_bench => {
+      tab.point_at(css("aside"), 100.0, 100.0)
+      tab.pointer_up()
+    }
+    :lift_finger => tab.finger_up()
+    :cancel_touch => tab.cancel_touch()
+  }
+
+  expect_books_at_rest(tab)
+}
+
+test "a coil that's left on puts in nothing more, and a fresh slab starts with it off" {
+  set_time_limit(2m)
+  tab = open_tab("/")
+  tab.type("Coil", "25")
+  expect_books_at_rest(tab)
+  expect put_in(tab)[0] != "0"
+  tab.click("Hard steel")
+  wait(200ms)
+  expect put_in(tab) == untouched and tab.value("Coil") == "0"
+}
+
+test "a lesson that's stopped in the middle of a stroke lets go" {
+  set_time_limit(2m)
+  tab = open_tab("/")
+  tab.click("Show me")
+  wait(2s)
+  tab.click("Stop")
+  expect_books_at_rest(tab)
+  expect put_in(tab)[0] != "0"
+}
+
+test "the number keys pick the tools in order" {
+  tab = open_tab("/")
+  for (key, label) in [
+    ("5", "Ice"), ("4", "Flame"), ("3", "Mend"), ("2", "Flaws"), ("1", "Magnet"),
+  ] {
+    tab.press(key)
+    expect tab.texts(css("footer [aria-pressed=true]")) == [label]
+  }
+}
