@@ -96,6 +96,7 @@ pub view Bench() {
       on.pointermove={input.point(event)}
       on.pointerup={input.release()}
       on.pointercancel={input.release()}
+      on.contextmenu={input.hear_menu()}
       on.pointerleave={input.leave()}
     ></canvas>
     if @has_gpu == false { <p class="alert warning">"This page needs WebGPU."</p> }

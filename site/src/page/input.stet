@@ -5,6 +5,7 @@ import ../lesson
 import ../plane
 
 var held = Controls {}
+var is_finger = false
 
 // While the lesson runs it has the controls, until the person touches one.
 var lesson_step: Int? = none
@@ -25,10 +26,17 @@ pub fn press(event: PointerEvent) {
   stop_lesson()
   point(event)
   @held.is_pressed = true
+  @is_finger = event.touch
   @unseen_press = @held
 }
 
 pub fn release() { @held.is_pressed = false }
+
+// The browser's menu takes a button's release. A finger that's held still asks for a menu too, but
+// it goes on being reported.
+pub fn hear_menu() {
+  if not @is_finger { release() }
+}
 
 pub fn forget_unseen_press() { @unseen_press = none }
 

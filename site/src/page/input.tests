@@ -43,8 +43,8 @@ test "a tool works for as long as it's held, and stops however it's let go" {
   (tool, ending) = (each("Magnet", "Flame"), each(Ending.all))
   tab = open_tab("/")
   tab.click(role(:button, tool))
-  is_finger = ending is :lift_finger | :cancel_touch
-  if is_finger {
+  is_touch = ending is :lift_finger | :cancel_touch
+  if is_touch {
     tab.finger_down(canvas, 300.0, 250.0)
   } else {
     tab.point_at(canvas, 300.0, 250.0)
@@ -53,7 +53,7 @@ test "a tool works for as long as it's held, and stops however it's let go" {
 
   wait(200ms)
   early = put_in(tab)
-  if is_finger { tab.finger_move(canvas, 400.0, 250.0) } else { tab.point_at(canvas, 400.0, 250.0) }
+  if is_touch { tab.finger_move(canvas, 400.0, 250.0) } else { tab.point_at(canvas, 400.0, 250.0) }
   wait(200ms)
   expect early != untouched and put_in(tab) != early
 
@@ -68,6 +68,30 @@ test "a tool works for as long as it's held, and stops however it's let go" {
   }
 
   expect_books_at_rest(tab)
+}
+
+// On a Mac, a click with the control key is a press of the main button that opens a menu. The menu
+// then takes the release, which the page never hears.
+test "a press that opens the browser's menu doesn't leave the flame burning" {
+  set_time_limit(2m)
+  tab = open_tab("/")
+  tab.click(role(:button, "Flame"))
+  tab.point_at(canvas, 300.0, 250.0)
+  tab.pointer_down()
+  tab.fire_event(canvas, "contextmenu")
+  expect_books_at_rest(tab)
+}
+
+test "a finger's long press keeps the flame burning, though it asks for a menu" {
+  set_time_limit(2m)
+  tab = open_tab("/")
+  tab.click(role(:button, "Flame"))
+  tab.finger_down(canvas, 300.0, 250.0)
+  tab.fire_event(canvas, "contextmenu")
+  wait(200ms)
+  early = put_in(tab)
+  wait(200ms)
+  expect put_in(tab) != early
 }
 
 test "a coil that's left on puts in nothing more, and a fresh slab starts with it off" {
