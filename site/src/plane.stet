@@ -38,3 +38,13 @@ expect sites_within(vec2(10.5, 3.5), 1.1)
 
 expect sites_within(vec2(0.5, 0.5), 1.5) == [site_at(1, 1)]
 expect sites_within(vec2(-500, 9000), 10).is_empty()
+
+// The picture, the pointer and the tests that look at them all share this camera.
+test "the camera shows the whole slab in the middle, with square cells" {
+  aspect = each(F32(0.2), 1, 1.57, 4)
+  shown = camera(aspect)
+  expect (shown.size.x / shown.size.y - aspect).abs() < 0.001
+  expect (shown.top_left + shown.size / 2 - vec2(64, 40)).length() < 0.001
+  expect shown.top_left.x < -12.99 and shown.top_left.y < -8.99
+  expect shown.top_left.x > -13.01 or shown.top_left.y > -9.01
+}

@@ -95,6 +95,26 @@ test "stroking against a domain takes work, and leaves a warm streak" {
   expect world.heat_around(middle) > heat + 50
 }
 
+test "the flame's heat spreads beyond its reach once it's gone" {
+  var world = World(:pure_iron, 1)
+  world.run(20, Controls { tool: :flame, pointer: middle, is_pressed: true })
+  (center, beside) = (world.heat_around(middle), world.heat_around(middle + vec2(16, 0)))
+  world.run(200)
+  expect world.heat_around(middle) < center - 1000
+  expect world.heat_around(middle + vec2(16, 0)) > beside + 150
+}
+
+test "a new slab takes one instant to a step, and eight once it's been touched" {
+  var world = World(:pure_iron, 1)
+  for (is_pressed, instants) in [(false, 1), (false, 1), (true, 8), (false, 8)] {
+    var by_hand = copy world.slab
+    for _ in 0..instants { by_hand.flip() }
+    by_hand.trade_heat()
+    world.step(Controls { is_pressed })
+    expect world.slab.cells == by_hand.cells and world.slab.stores == by_hand.stores
+  }
+}
+
 test "the books balance wherever the pointer goes" (moves: [(i8, i8, Bool, Coil); 3]) {
   var world = World(:pure_iron, 1)
   for (x, y, is_pressed, coil) in moves {

@@ -33,3 +33,9 @@ test "each tool has its own line in the books, even for the quickest tap" {
   expect put_in[3] >= 0 and put_in[4] <= 0
   expect put_in[..5].sum() == put_in[5] and figures(tab, "found")[..3].sum() == put_in[5]
 }
+
+test "each figure has its own label" {
+  tab = open_tab("/")
+  expect tab.texts(css("#put-in dt")) == ["At first", "Magnets", "Flaws", "Flame", "Ice", "Total"]
+  expect tab.texts(css("#found dt")) == ["Heat", "In walls", "In field", "Total"]
+}
