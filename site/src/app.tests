@@ -1,7 +1,7 @@
 import shading { Vec2, vec2 }
 import test_tabs { css, open_tab, wait }
 import ./looking {
-  Hue, brightness, color_at, colors_along, hue_at, hue_of, look, open_bench, point_at,
+  brightness, color_at, colors_along, hue_at, hue_for, hue_of, look, open_bench, point_at,
 }
 import ./plane { center_of, sites_within }
 import ./rules/cell { Cell, Heading }
@@ -19,13 +19,6 @@ fn find_patch(radius: F32, is_wanted: fn(Cell) -> Bool) -> Vec2 {
   }
 
   panic("the slab has no such patch")
-}
-
-table hue_for(heading: Heading) -> Hue {
-  :east  => :green
-  :south => :blue
-  :west  => :purple
-  :north => :sky
 }
 
 test "domains, their needles, walls and flaws are drawn where they are" {

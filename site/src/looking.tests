@@ -2,6 +2,7 @@
 import shading { Vec2 }
 import test_tabs { BrowserTab, TestColor, css, open_blank_tab, wait }
 import ./plane
+import ./rules/cell { Heading }
 
 // The GPU is drawn in software, so the tab draws only when a test is about to look.
 pub fn open_bench() -> BrowserTab {
@@ -14,9 +15,9 @@ pub fn open_bench() -> BrowserTab {
   tab
 }
 
-pub fn look(tab: BrowserTab) {
+pub fn look(tab: BrowserTab, time: Duration = 270ms) {
   tab.set_gpu_drawing(true)
-  wait(270ms)
+  wait(time)
   tab.set_gpu_drawing(false)
 }
 
@@ -62,6 +63,13 @@ pub fn hue_of(color: TestColor) -> Hue {
   if g > b { return :green }
   if r > g + 15 { return :purple }
   if g * 10 > b * 6 { :sky } else { :blue }
+}
+
+pub table hue_for(heading: Heading) -> Hue {
+  :east  => :green
+  :south => :blue
+  :west  => :purple
+  :north => :sky
 }
 
 pub fn hue_at(tab: BrowserTab, at: Vec2) -> Hue { hue_of(color_at(tab, at)) }

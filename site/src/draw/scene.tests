@@ -1,0 +1,104 @@
+// These compare the picture with the slab that it should show, to within a cell.
+import test_tabs { BrowserTab, role, wait }
+import ../controls { Controls }
+import ../looking { hue_at, hue_for, look, open_bench, point_at }
+import ../plane { center_of, sites_within }
+import ../rules/cell { Cell }
+import ../rules/lattice { Site, columns }
+import ../specimens { Specimen }
+
+with test_tabs
+
+// A short look leaves walls no time to move, and heat no time to rise.
+const glance = 67ms
+
+// The cells of pure iron about two seconds after it's taken, or none for any that flips just then.
+fn steady_cells() -> List<Cell?> {
+  var world = World(:pure_iron, 2)
+  for _ in 0..114 { world.step(Controls {}) }
+  var steady = world.slab.cells.map(cell => some(cell))
+  for _ in 0..12 {
+    world.step(Controls {})
+    for site, cell in world.slab.cells {
+      if steady[site] != cell { steady[site] = none }
+    }
+  }
+
+  steady
+}
+
+// The cell at a site, if it fills a block that's three wide and runs three back from there.
+fn block_behind(cells: [Cell?], site: Site, back: Int, aside: Int) -> Cell? {
+  cell = try cells[site]
+  is_solid = [0, 1, 2].all(k => [-1, 0, 1].all(j => cells[site + k * back + j * aside] == cell))
+  if is_solid { cell } else { none }
+}
+
+test "each straight wall is a bright line on the side that two domains share" {
+  set_time_limit(8m)
+  tab = open_bench()
+  tab.click("Pure iron")
+  wait(2s)
+  look(tab, time: glance)
+  cells = steady_cells()
+  for (across, along, normal) in [(1, columns, vec2(1, 0)), (columns, 1, vec2(0, 1))] {
+    var seen = 0
+    for site in 4 * columns..76 * columns {
+      if not (4 <= site % columns < 124) { continue }
+      near = block_behind(cells, site, -across, along) else continue
+      far = block_behind(cells, site + across, across, along) else continue
+      if near == far { continue }
+      wall = center_of(site) + normal * 0.5
+      (before, beyond) = (wall - normal * 1.5, wall + normal * 1.5)
+      expect hue_at(tab, before) == hue_for(near.heading)
+      expect hue_at(tab, beyond) == hue_for(far.heading)
+      expect hue_at(tab, wall) == :white
+      seen += 1
+    }
+
+    expect seen >= 3
+  }
+}
+
+test "each flaw is a gray grain that ends where its cells do" {
+  set_time_limit(8m)
+  tab = open_bench()
+  wait(glance)
+  look(tab, time: glance)
+  cells = Specimen.lodestone.cut(1).cells
+  var inside = 0, outside = 0
+  for site in sites_within(vec2(64, 40), 18) {
+    flaws_around = [1, -1, columns, -columns].count(side => cells[site + side].matter == :flaw)
+    if cells[site].matter == :flaw and flaws_around >= 3 {
+      expect hue_at(tab, center_of(site)) == :gray
+      inside += 1
+    } else if cells[site].matter == :iron and flaws_around == 1 {
+      expect hue_at(tab, center_of(site)) != :gray
+      outside += 1
+    }
+  }
+
+  expect inside >= 20 and outside >= 20
+}
+
+// How many of eight places at that distance from a spot glow.
+fn embers_around(tab: BrowserTab, spot: Vec2, distance: F32) -> Int {
+  List
+    .filled_by(8, k => spot + shading.direction(F32(k) * 0.7854) * distance)
+    .count(at => hue_at(tab, at) == :ember)
+}
+
+test "a patch that's warmer than the rest glows just there, though it has stopped warming" {
+  set_time_limit(8m)
+  spot = vec2(50, 46)
+  tab = open_bench()
+  tab.click("Pure iron")
+  tab.click(role(:button, "Flame"))
+  point_at(tab, spot)
+  tab.pointer_down()
+  tab.pointer_up()
+  point_at(tab, vec2(120, 75))
+  wait(134ms)
+  look(tab, time: glance)
+  expect embers_around(tab, spot, 6) == 8 and embers_around(tab, spot, 10) == 0
+}
