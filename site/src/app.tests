@@ -1,3 +1,4 @@
+import codec
 import shading { Vec2, vec2 }
 import test_tabs { css, open_tab, wait }
 import ./looking {
@@ -38,6 +39,17 @@ test "domains, their needles, walls and flaws are drawn where they are" {
 
   expect hue_at(tab, find_patch(1.5, cell => cell.matter == :flaw)) == :gray
   expect colors_along(tab, vec2(40, 40), vec2(80, 40), 120).any(color => hue_of(color) == :white)
+}
+
+const style_sheet: [u8] = embed "../style.css"
+
+test "the key gives each heading the hue that the picture does" {
+  heading = each(Heading.all)
+  (_, some(rest)) = style_sheet.cut_bytes(".points-{heading.name} svg \{ color: #")
+    else panic("the key has no such color")
+  parts = codec.from_hex(rest[..6]) else panic("that isn't a color")
+  expect hue_of(test_tabs.TestColor { r: parts[0], g: parts[1], b: parts[2], a: 255 })
+    == hue_for(heading)
 }
 
 test "the picture comes back after the GPU is lost" {

@@ -1,7 +1,7 @@
 // These compare the picture with the slab that it should show, to within a cell.
-import test_tabs { BrowserTab, role, wait }
+import test_tabs { BrowserTab, css, role, wait }
 import ../controls { Controls }
-import ../looking { hue_at, hue_for, look, open_bench, point_at }
+import ../looking { Hue, brightness, color_at, hue_at, hue_for, look, open_bench, point_at }
 import ../plane { center_of, sites_within }
 import ../rules/cell { Cell }
 import ../rules/lattice { Site, columns }
@@ -101,4 +101,39 @@ test "a patch that's warmer than the rest glows just there, though it has stoppe
   wait(134ms)
   look(tab, time: glance)
   expect embers_around(tab, spot, 6) == 8 and embers_around(tab, spot, 10) == 0
+}
+
+test "a tool's ring shows its reach and its kind, and leaves with the pointer" {
+  set_time_limit(8m)
+  tab = open_bench()
+
+  // Each ring is placed to touch the same spot, on the bare bench just above the slab.
+  spot = vec2(64, -1)
+  for (label, reach, hue) in [("Flame", 11, Hue.ember), ("Ice", 22, :sky)] {
+    tab.click(role(:button, label))
+    point_at(tab, spot + vec2(0, F32(reach)))
+    look(tab, time: glance * 2)
+    expect hue_at(tab, spot) == hue and brightness(color_at(tab, spot)) > 300
+  }
+
+  tab.hover(css("h1"))
+  look(tab, time: glance * 2)
+  expect brightness(color_at(tab, spot)) < 150
+}
+
+test "filings that fell across the slab's side swing round to lie along it once it's a magnet" {
+  set_time_limit(8m)
+  tab = open_bench()
+  tab.type("Coil", "40")
+  wait(4s)
+  tab.click("Coil off")
+  look(tab, time: glance)
+  crosswise = filings.scatter().filter(filing => {
+    40 < filing.at.x < 88 and -4 < filing.at.y < 0 and filing.at_rest.y.abs() > 0.9
+  })
+
+  (along, across) = (vec2(0.45, 0), vec2(0, 0.45))
+  expect crosswise.size >= 10
+  expect crosswise.sum(filing => brightness(color_at(tab, filing.at + along))) * 2
+    > crosswise.sum(filing => brightness(color_at(tab, filing.at + across))) * 3
 }
