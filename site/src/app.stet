@@ -6,7 +6,15 @@ import ./page/input
 import ./page/plot { Plot }
 import ./page/toolbar { Toolbar }
 import ./rules/cell { Heading }
+import ./rules/slab { Slab }
 import ./specimens { Specimen }
+import ./world { World }
+
+// A step's claims say when the ledger may move, so nothing else on the page may touch a slab.
+claim never uses Slab.set_field except [World.step]
+claim never uses Slab.set_flaw except [World.step]
+claim never uses Slab.warm except [World.step]
+claim never uses Slab.cool except [World.step]
 
 live hint = if bench.reading?.is_overheated() == true and input.in_effect.tool != :ice {
   "The slab is too hot to remember much. Cool it with the ice, or take a fresh one."
