@@ -16,18 +16,32 @@ A slab of 10,240 tiny magnets, written in Stet and drawn by WebGPU. Each points 
 ## The rules
 A wall costs 100 units for each cell's length of it, or 120 between opposite headings, and nothing beside a flaw. A cell's energy is also lower when it points along the field. The cells of the outermost ring are set fast, and run along the edge.
 
-These are **proved** of the code in site/src/rules, for every call that returns. No other code can change a slab.
+These are **proved** of the slab, in site/src/rules, for every call that returns. No other code can change a slab.
+- A wall and a cell in a field have the energies above.
 - Magnetic energy plus heat always equals what the slab began with, plus the whole units that the ledger has for changes of field, flaws, warming and cooling. Flipping and trading heat add nothing to the ledger, and no touch turns a cell.
+- A count of the slab finds that same total, with heat, walls and field each on its own line.
 - A cell flips only if its own store covers the full cost, which is what the flip does to the whole slab's magnetic energy. Its store changes by just that much.
 - Two cells that share a side never flip at the same instant. A frame may show several instants.
-- A trade leaves both cells' heat between the two amounts that they had.
+- A flip changes nothing about a cell but its heading and its heat. Flaws and the outermost ring never turn.
+- Heat spreads only by trades between cells that share a side. Each moves an eighth of their difference, rounded up or down, from the warmer to the cooler. So trading leaves no cell hotter than the hottest was, or colder than the coldest. Trades follow one another, so a little heat can cross several cells in one step.
 
-These are **only tested**:
-- The ledger changes only when the pointer acts, and the coil's slider and the lesson count as the pointer. Left alone, the slab keeps its total.
+These are **proved** of every step in world.stet, whatever controls it's given. The compiler checks that nothing else on the page can change a slab's field or flaws, or warm or cool it.
+- Left alone, the slab keeps its total, wherever a tool hovers and however strong a steady coil is.
+- The ledger's lines for flaws, the flame and the ice move only while their own tools are pressed. The flame never takes energy out, and the ice never puts it in.
+- Its line for magnets moves only as the coil is changed, while the magnet is pressed, and for up to four steps afterward, as it lifts.
+- The outermost ring always runs along the edge, and no tool puts a flaw or a field in it.
+
+The proofs stop there. They don't say that the page passes on what the person really did, or shows what the slab really is, and a slab whose cells never flipped would satisfy those above. These are **only tested**:
+- The page reports a press only while a button or a finger is down. Opening the browser's menu with the mouse lets go. The coil's slider and the lesson count as the pointer.
+- Magnetic energy counts each wall once, out to the edges, and each pair of neighbors trades once in a step. Both are compared with plain versions on random slabs.
+- Each cell feels the field of the magnet and the coil as they are now, and flaws come and go only under their tools. Generated gestures try every tool on every specimen.
 - Cells do flip, walls snag on flaws, heat spreads evenly, and a stroke magnetizes and warms the slab.
 - What was done to an earlier slab never shows in the picture of a fresh one. The tests compare it with the same slab on a page that has drawn no other.
 - Heat that a slab really gains, from a stroke, a jumping wall or the flame, glows.
-- The rest of the picture, and the figures on the page.
+- Domains, needles, walls, flaws, filings and tools are drawn where they are, at a sample of places. `slow/plant_faults.py` shows that these tests and the pointer's can fail, by planting 25 faults in turn. It takes three minutes, so run it by hand when you change them.
+- The figures on the page, and the plot.
+
+Any index or sum that the compiler can't prove safe is **checked at run time**, where a failure is a panic and not a wrong figure. Nothing checks the picture's decoration, such as its shadows and the pulses on the coils, and the tests draw only on a software GPU.
 
 The glow is like a thermal camera's. It shows what's warmer than most of the slab or has just warmed, as well as what's very hot. The magnet's field is simpler than a real one: it points one way, and the arcs around the bar are only a sketch.
 
