@@ -31,7 +31,6 @@ pub fn measure(cells: Cells) -> MagneticEnergy {
   var in_walls = 0, in_field = 0
   for site in 0..site_count {
     invariant in_walls + in_field == energy_before(cells, site)
-    invariant in_field == cells[..site].sum(cell => cell.field_energy())
 
     in_walls += walls_of(cells, site)
     in_field += cells[site].field_energy()

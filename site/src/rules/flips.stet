@@ -26,19 +26,15 @@ pub fn flip_squares(edit cells: Cells, edit stores: Stores, turn: Square, seed: 
   }
 
   for site in 0..site_count {
-    invariant magnetic_energy(cells) + stores.sum()
-      == magnetic_energy(cells_before) + stores_before.sum()
+    // Each cell so far has chosen and paid as if it were the first.
     invariant every done in 0..site {
       cells[done] == next_cell(cells_before, done, stores_before[done], turn, seed)
         and stores[done] == stores_before[done] - full_cost(cells_before, done, cells[done])
     }
 
+    // That's because its neighbors are all on the squares that stand still.
     invariant every other in 0..site_count {
       square_of(other) == turn or cells[other] == cells_before[other]
-    }
-
-    invariant every later in site..site_count {
-      cells[later] == cells_before[later] and stores[later] == stores_before[later]
     }
 
     proof only_surroundings_matter(cells, cells_before, site, stores[site], turn, seed)

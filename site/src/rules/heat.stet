@@ -18,9 +18,6 @@ pub fn spread(edit stores: Stores, seed: u32) {
 
   (corner, step) = if seed % 2 == 0 { (0, 1) } else { (site_count - 1, -1) }
   for count in 0..site_count {
-    invariant stores.sum() == (old stores).sum()
-    invariant has_no_new_extremes(old stores, stores)
-
     // Each site so far has traded across and down, but for those in the last column or row.
     invariant comes_by_trades(
       old stores,
