@@ -82,6 +82,28 @@ test "a press that opens the browser's menu doesn't leave the flame burning" {
   expect_books_at_rest(tab)
 }
 
+// The page sees the same move if the main button is let go while another is held.
+test "the flame goes out when the mouse moves with its button up, though no release was heard" {
+  set_time_limit(2m)
+  tab = open_tab("/")
+  tab.click(role(:button, "Flame"))
+  tab.point_at(canvas, 300.0, 250.0)
+  tab.pointer_down()
+  tab.fire_event(canvas, "pointermove")
+  expect_books_at_rest(tab)
+}
+
+test "a flame that was held as the person went to another tab is out when they come back" {
+  set_time_limit(2m)
+  tab = open_tab("/")
+  tab.click(role(:button, "Flame"))
+  tab.point_at(canvas, 300.0, 250.0)
+  tab.pointer_down()
+  tab.hide()
+  tab.show()
+  expect_books_at_rest(tab)
+}
+
 test "a finger's long press keeps the flame burning, though it asks for a menu" {
   set_time_limit(2m)
   tab = open_tab("/")
