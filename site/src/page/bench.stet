@@ -93,7 +93,7 @@ pub view Bench() {
       aria-label="A slab of iron, divided into colored domains. Drag across it to use a tool."
       on.mount={@screen = element}
       on.pointerdown={input.press(event)}
-      on.pointermove={input.point(event)}
+      on.pointermove={input.hear_move(event)}
       on.pointerup={input.release()}
       on.pointercancel={input.release()}
       on.contextmenu={input.hear_menu()}

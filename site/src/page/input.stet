@@ -1,4 +1,5 @@
 // What the person is doing with the pointer and the controls.
+import browser
 import shading { vec2 }
 import ../controls { Coil, Controls, Tool }
 import ../lesson
@@ -15,7 +16,18 @@ pub live in_effect = @cue?.controls else @held
 // A tap can begin and end between two steps, so it's kept until one has seen it.
 var unseen_press: Controls? = none
 
-pub fn point(event: PointerEvent) {
+// A button's release may go to another window, and it's only a move if another button is held.
+pub fn hear_move(event: PointerEvent) {
+  point(event)
+  if not event.touch and not is_main_button_down(event) { release() }
+}
+
+fn is_main_button_down(event: PointerEvent) -> Bool {
+  mouse = browser.event_of(event.handle)?.as<MouseEvent>() else panic("a move is a mouse event")
+  mouse.buttons % 2 == 1
+}
+
+fn point(event: PointerEvent) {
   size = vec2(F32(max(event.width, 1.0)), F32(max(event.height, 1.0)))
   camera = plane.camera(size.x / size.y)
   @held.pointer = camera.top_left + vec2(F32(event.x), F32(event.y)) / size * camera.size
@@ -36,6 +48,14 @@ pub fn release() { @held.is_pressed = false }
 // it goes on being reported.
 pub fn hear_menu() {
   if not @is_finger { release() }
+}
+
+// Whatever is let go in another window or tab is never reported.
+task release_on_leaving {
+  loop {
+    await Window.wait_for(["blur"])
+    release()
+  }
 }
 
 pub fn forget_unseen_press() { @unseen_press = none }
