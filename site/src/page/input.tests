@@ -116,6 +116,29 @@ test "a finger's long press keeps the flame burning, though it asks for a menu" 
   expect put_in(tab) != early
 }
 
+test "a second finger doesn't drag the magnet across the slab" {
+  set_time_limit(2m)
+  tab = open_tab("/")
+  tab.finger_down(canvas, 5.0, 5.0)
+  wait(200ms)
+  tab.finger_down(canvas, 600.0, 450.0, finger: 2)
+  wait(1s)
+  expect put_in(tab) == untouched
+}
+
+test "a second finger's tap doesn't put out the flame that the first is holding" {
+  set_time_limit(2m)
+  tab = open_tab("/")
+  tab.click(role(:button, "Flame"))
+  tab.finger_down(canvas, 300.0, 250.0)
+  tab.finger_down(canvas, 600.0, 250.0, finger: 2)
+  tab.finger_up(finger: 2)
+  wait(200ms)
+  early = put_in(tab)
+  wait(200ms)
+  expect put_in(tab) != early
+}
+
 test "a coil that's left on puts in nothing more, and a fresh slab starts with it off" {
   set_time_limit(2m)
   tab = open_tab("/")
