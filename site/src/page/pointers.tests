@@ -25,7 +25,7 @@ fn Account.possible_acts(self) -> List<Act> {
     if @down.has(pointer) {
       acts += [:move(pointer), :move(pointer), :lift(pointer)]
       acts.push(if pointer == :mouse { :lift_mouse_unheard } else { :cancel_touch })
-    } else if @down.is_empty() {
+    } else {
       acts.push(:press(pointer))
       if pointer == :mouse { acts.push(:move(pointer)) }
     }
