@@ -10,6 +10,10 @@ import subprocess
 import sys
 import tempfile
 
+# A canceled touch also leaves the bench, so either handler alone lets go of it.
+CANCEL_AND_LEAVE = """on.pointercancel={input.hear_release(event)}
+      on.pointerleave={input.hear_leave(event)}"""
+
 # Under each test (its file, and words of its title) are the faults that it has to catch: a name,
 # the file, the text that's there, and the text to put in its place.
 FAULTS = {
@@ -45,7 +49,7 @@ FAULTS = {
     ("draw/scene.tests", "ring shows"): [
         ("rings are too small", "draw/cursor.stet", "hand.tool.radius", "hand.tool.radius - 1"),
         ("the flame's ring is blue", "draw/cursor.stet", "rgb(1, 0.5, 0.1)", "rgb(0.5, 0.85, 1)"),
-        ("a ring stays behind", "page/bench.stet", "on.pointerleave={input.leave()}", ""),
+        ("a ring stays behind", "page/bench.stet", "on.pointerleave={input.hear_leave(event)}", ""),
     ],
     ("draw/scene.tests", "filings that fell"): [
         ("filings ignore the slab", "draw/scene.stet", "blocks.items()", "blocks.items()[..0]"),
@@ -59,11 +63,11 @@ FAULTS = {
     ],
     ("page/input.tests", "neither hovering"): [
         ("any button presses", "page/input.stet", "event.button != 0", "event.button < 0"),
-        ("hovering presses", "page/input.stet", "  size =", "  @held.is_pressed = true\n  size ="),
+        ("hovering presses", "page/input.stet", "@holder is not none,", "true,"),
     ],
     ("page/input.tests", "however it's let go"): [
-        ("a lift isn't heard", "page/bench.stet", "on.pointerup={input.release()}", ""),
-        ("a cancel isn't heard", "page/bench.stet", "on.pointercancel={input.release()}", ""),
+        ("a lift isn't heard", "page/bench.stet", "on.pointerup={input.hear_release(event)}", ""),
+        ("a cancel isn't heard", "page/bench.stet", CANCEL_AND_LEAVE, ""),
         ("a tap is never used up", "page/input.stet", "@unseen_press.take()", "@unseen_press"),
     ],
 }

@@ -92,12 +92,12 @@ pub view Bench() {
       role="img"
       aria-label="A slab of iron, divided into colored domains. Drag across it to use a tool."
       on.mount={@screen = element}
-      on.pointerdown={input.press(event)}
+      on.pointerdown={input.hear_press(event)}
       on.pointermove={input.hear_move(event)}
-      on.pointerup={input.release()}
-      on.pointercancel={input.release()}
+      on.pointerup={input.hear_release(event)}
+      on.pointercancel={input.hear_release(event)}
+      on.pointerleave={input.hear_leave(event)}
       on.contextmenu={input.hear_menu()}
-      on.pointerleave={input.leave()}
     ></canvas>
     if @has_gpu == false { <p class="alert warning">"This page needs WebGPU."</p> }
   </div>
