@@ -160,6 +160,32 @@ test "a lesson that's stopped in the middle of a stroke lets go" {
   expect put_in(tab)[0] != "0"
 }
 
+// No magnet can reach the slab from the bench's corner.
+fn expect_press_in_corner_to_clear_field(tab: BrowserTab) {
+  expect tab.texts(css("#found dd"))[2] != "0"
+  tab.finger_down(canvas, 5.0, 5.0)
+  wait(134ms)
+  expect tab.texts(css("#found dd"))[2] == "0"
+}
+
+test "a press that interrupts the lesson's stroke doesn't drag the magnet across the slab" {
+  set_time_limit(2m)
+  tab = open_tab("/")
+  tab.click("Show me")
+  wait(2s)
+  expect_press_in_corner_to_clear_field(tab)
+}
+
+test "a finger that lands just after another has lifted doesn't drag the magnet across the slab" {
+  set_time_limit(2m)
+  tab = open_tab("/")
+  tab.finger_down(canvas, 600.0, 400.0)
+  wait(200ms)
+  tab.finger_up()
+  wait(each(0ms, 34ms))
+  expect_press_in_corner_to_clear_field(tab)
+}
+
 test "the number keys pick the tools in order" {
   tab = open_tab("/")
   for (key, label) in [
