@@ -55,6 +55,11 @@ pub fn World.step(edit self, controls: Controls) {
   claim @coil == controls.coil
   claim controls.is_using(:magnet) or @magnet.lowered == max(old @magnet.lowered - 1, 0)
 
+  // A stroke begins where the magnet is put down, so nothing is stroked on the way there.
+  claim if controls.is_using(:magnet) and not (old @hand).is_using(:magnet) {
+    identical(some(@magnet.at), controls.pointer)
+  }
+
   if controls.is_pressed or controls.coil != 0 { @is_touched = true }
   @move_magnet(controls)
   @set_coil(controls.coil)
