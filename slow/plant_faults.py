@@ -68,7 +68,7 @@ FAULTS = {
     ("page/input.tests", "however it's let go"): [
         ("a lift isn't heard", "page/bench.stet", "on.pointerup={input.hear_release(event)}", ""),
         ("a cancel isn't heard", "page/bench.stet", CANCEL_AND_LEAVE, ""),
-        ("a tap is never used up", "page/input.stet", "@unseen_press.take()", "@unseen_press"),
+        ("a tap is never used up", "page/input.stet", "@unseen.pop_front()", "@unseen.last()"),
     ],
 }
 

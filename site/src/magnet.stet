@@ -24,14 +24,15 @@ pub fn Magnet.is_clear(self) -> Bool { @lowered == 0 }
 // This is 0 when it's held clear of the slab, and 1 when it's touching.
 pub fn Magnet.closeness(self) -> F32 { F32(@lowered) / notch_count }
 
-pub fn Magnet.follow(edit self, pointer: Vec2?, is_pressed: Bool) {
+// `was_held` says whether it was pressed on the bench at the last step too.
+pub fn Magnet.follow(edit self, pointer: Vec2?, is_pressed: Bool, was_held: Bool) {
   claim (is_pressed and pointer is not none) or @lowered == max(old @lowered - 1, 0)
+  claim if is_pressed and pointer is some(goal) and not was_held { identical(@at, goal) }
 
   if is_pressed and pointer is some(goal) {
     // A finger that lands somewhere new hasn't stroked the slab on its way there.
-    if @is_clear() { @at = goal }
+    if was_held { @slide_toward(goal) } else { @at = goal }
     @lowered = min(@lowered + 1, notch_count)
-    @slide_toward(goal)
   } else if not @is_clear() {
     @lowered -= 1
   } else {

@@ -1,12 +1,12 @@
 test "the magnet comes down in four steps, and goes up in four without moving" {
   var magnet = Magnet {}, closeness = List<F32>()
-  for _ in 0..5 {
-    magnet.follow(vec2(30, 20), true)
+  for step in 0..5 {
+    magnet.follow(vec2(30, 20), true, step > 0)
     closeness.push(magnet.closeness())
   }
 
-  for _ in 0..4 {
-    magnet.follow(vec2(90, 60), false)
+  for step in 0..4 {
+    magnet.follow(vec2(90, 60), false, step == 0)
     closeness.push(magnet.closeness())
   }
 

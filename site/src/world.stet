@@ -91,7 +91,8 @@ fn World.pass_time(edit self) {
 fn World.move_magnet(edit self, controls: Controls) {
   before = copy @magnet
   pointer = if controls.tool == :magnet { controls.pointer } else { none }
-  @magnet.follow(pointer, controls.is_pressed)
+  was_held = @hand.tool == :magnet and @hand.is_pressed and @hand.pointer is not none
+  @magnet.follow(pointer, controls.is_pressed, was_held)
   for pose in [before, @magnet] {
     if pose.is_clear() { continue }
     for site in sites_within(pose.at, reach) { @update_field(site) }

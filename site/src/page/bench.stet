@@ -27,7 +27,7 @@ var afterimage: Afterimage? = none
 
 pub fn fetch(wanted: Specimen) {
   input.set_coil(0)
-  input.forget_unseen_press()
+  input.forget_unseen_presses()
   @specimen = wanted
   @seed = @seed +% 1
 }

@@ -26,7 +26,7 @@ pub live cue = if @lesson_step is some(step) { lesson.cue_at(step) } else { none
 pub live in_effect = @cue?.controls else @held
 
 // A tap can begin and end between two steps, so it's kept until one has seen it.
-var unseen_press: Controls? = none
+var unseen = Deque<Controls>()
 
 fn source_of(event: PointerEvent) -> Holder {
   if event.touch { :finger(event.id) } else if event.pen { :pen(event.id) } else { :mouse }
@@ -42,10 +42,16 @@ fn place_of(event: PointerEvent) -> Vec2 {
 
 pub fn hear_press(event: PointerEvent) {
   if event.button != 0 or not is_heeded(source_of(event)) { return }
-  stop_lesson()
-  @holder = source_of(event)
   @pointer = place_of(event)
-  @unseen_press = @held
+  press(source_of(event))
+}
+
+// The world is first shown a step with nothing pressed, or it might take this press for the last.
+fn press(source: Holder) {
+  stop_lesson()
+  @holder = source
+  @unseen.push_back(Controls { ..@held, is_pressed: false })
+  @unseen.push_back(@held)
 }
 
 // A button's release may go to another window, and it's only a move if another button is held.
@@ -85,7 +91,7 @@ task release_on_leaving {
   }
 }
 
-pub fn forget_unseen_press() { @unseen_press = none }
+pub fn forget_unseen_presses() { @unseen.clear() }
 
 pub fn pick_up(tool: Tool) {
   stop_lesson()
@@ -112,5 +118,5 @@ pub fn for_next_step() -> Controls {
     @lesson_step = if @cue is none { none } else { step + 1 }
   }
 
-  @unseen_press.take() else @in_effect
+  @unseen.pop_front() else @in_effect
 }
