@@ -1,4 +1,6 @@
+import shading { vec2 }
 import test_tabs { BrowserTab, css, open_tab, wait }
+import ../looking
 
 expect describe(0.004) == "As many cells point east as west"
 expect describe(-0.426) == "Magnetized 43% to the west"
@@ -28,4 +30,16 @@ test "with the coil off again, the slab remembers which way it last pulled" with
 
   tab.click("Pure iron")
   expect not (tab.attribute(css(".plot .faded"), "points") else "").contains(" 273.0,")
+}
+
+test "a slab that's stroked southward all over is said to be magnetized that way" with test_tabs {
+  set_time_limit(4m)
+  tab = open_tab("/")
+  tab.set_frame_rate(15)
+  for x in 8..128 by 16 {
+    looking.stroke(tab, vec2(F32(x), -5), vec2(F32(x), 85))
+    tab.pointer_up()
+  }
+
+  expect tab.has_text(css(".plot p"), "% to the south")
 }
