@@ -1,9 +1,32 @@
 import shading { vec2 }
 import test_tabs { BrowserTab, css, open_tab, wait }
 import ../looking
+import ../readings { Reading }
+import ../rules/cell { Cell, Heading }
+import ../rules/lattice { site_count }
+import ../rules/slab { Slab }
 
 expect describe(0.004) == "As many cells point east as west"
 expect describe(-0.426) == "Magnetized 43% to the west"
+
+// The slab repeats the pattern, so each of its ten cells is a tenth of the slab.
+test "the caption names the heading that leads its opposite most" (pattern: [Heading; 10]) {
+  cells = List.filled_by(site_count, site => Cell { heading: pattern[site % 10] })
+  slab = Slab(cells, List.filled(site_count, 0), 1)
+  leads = Heading.all.map(
+    heading => (heading, pattern.sum(other => 10 * Int(other.x * heading.x + other.y * heading.y)))
+  )
+
+  most = leads.map(lead => lead.1).max() else panic("there are four headings")
+  caption = describe(Reading(slab).response.magnetization)
+  if most == 0 {
+    expect caption == "As many cells point east as west"
+  } else {
+    expect leads.any(((heading, lead)) => {
+      lead == most and caption == "Magnetized {most}% to the {heading.name}"
+    })
+  }
+}
 
 fn dot(tab: BrowserTab, coordinate: Str) -> F64 {
   tab.attribute(css(".plot circle"), coordinate)?.to_float() else panic("the plot has no dot")
