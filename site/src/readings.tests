@@ -4,7 +4,7 @@ fn slab_of(matter: Matter, heat: Size) -> Slab {
   Slab(List.filled(site_count, Cell { heading: :east, matter }), List.filled(site_count, heat), 1)
 }
 
-test "the plot's two figures are means over the iron alone" {
+test "the plot's figures are means over the iron alone" {
   pattern = [
     Cell { heading: :west, field: Field { x: 10, y: 99 } },
     Cell { heading: :west, field: Field { x: 20 } },
@@ -17,7 +17,7 @@ test "the plot's two figures are means over the iron alone" {
   ]
 
   slab = Slab(List.filled_by(site_count, site => pattern[site % 8]), List.filled(site_count, 0), 1)
-  expect Reading(slab).response == Response { field: 6.0, magnetization: -0.25 }
+  expect Reading(slab).response == Response { field: 6.0, magnetization: -0.25, southward: 0.25 }
 }
 
 expect Reading(slab_of(:flaw, 0)).response == Response { field: 0.0, magnetization: 0.0 }

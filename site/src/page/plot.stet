@@ -14,10 +14,17 @@ fn path_through(points: [Response]) -> Text {
   points.map(point => "{x_of(point).to_fixed(1)},{y_of(point).to_fixed(1)}").join(" ")
 }
 
-fn describe(magnetization: F64) -> Text {
-  percent = (magnetization * 100.0).round().to_int_clamped(-100, 100)
+// The plot shows only east and west, but a stroke can magnetize the slab any way.
+fn describe(now: Response) -> Text {
+  (strongest, ahead, behind) = if now.southward.abs() > now.magnetization.abs() {
+    (now.southward, "south", "north")
+  } else {
+    (now.magnetization, "east", "west")
+  }
+
+  percent = (strongest * 100.0).round().to_int_clamped(-100, 100)
   if percent == 0 { return "As many cells point east as west" }
-  side = if percent > 0 { "east" } else { "west" }
+  side = if percent > 0 { ahead } else { behind }
   "Magnetized {percent.abs()}% to the {side}"
 }
 
@@ -38,7 +45,7 @@ pub view Plot(points: List<Response>, now: Response) {
       <polyline points={path_through(points[max(points.size - fresh_points, 0)..])}/>
       <circle cx={x_of(now)} cy={y_of(now)} r="3.5"/>
     </svg>
-    <p>{describe(now.magnetization)}</p>
+    <p>{describe(now)}</p>
     <label>
       <span>"Swing the coil to and fro to trace a loop"</span>
       <input

@@ -6,8 +6,8 @@ import ../rules/cell { Cell, Heading }
 import ../rules/lattice { site_count }
 import ../rules/slab { Slab }
 
-expect describe(0.004) == "As many cells point east as west"
-expect describe(-0.426) == "Magnetized 43% to the west"
+expect describe(Response { field: 0.0, magnetization: 0.004 }) == "As many cells point east as west"
+expect describe(Response { field: 0.0, magnetization: -0.426 }) == "Magnetized 43% to the west"
 
 // The slab repeats the pattern, so each of its ten cells is a tenth of the slab.
 test "the caption names the heading that leads its opposite most" (pattern: [Heading; 10]) {
@@ -18,7 +18,7 @@ test "the caption names the heading that leads its opposite most" (pattern: [Hea
   )
 
   most = leads.map(lead => lead.1).max() else panic("there are four headings")
-  caption = describe(Reading(slab).response.magnetization)
+  caption = describe(Reading(slab).response)
   if most == 0 {
     expect caption == "As many cells point east as west"
   } else {
