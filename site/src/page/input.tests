@@ -195,3 +195,18 @@ test "the number keys pick the tools in order" {
     expect tab.texts(css("footer [aria-pressed=true]")) == [label]
   }
 }
+
+test "the slab can be stroked with the keyboard alone" {
+  set_time_limit(2m)
+  tab = open_tab("/")
+  tab.press("tab")
+  tab.key_down("space")
+  for _ in 0..5 {
+    tab.press("right")
+    wait(50ms)
+  }
+
+  tab.key_up("space")
+  expect_books_at_rest(tab)
+  expect put_in(tab)[0] != "0"
+}
