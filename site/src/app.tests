@@ -131,3 +131,20 @@ test "each tool leaves its own mark where it's held" {
   expect hue_at(tab, vec2(30, -5)) == :white
   expect tab.is_visible("0 units unaccounted for")
 }
+
+test "the arrow keys carry a tool from the slab's middle, and no farther than its edge" {
+  set_time_limit(8m)
+  tab = open_bench()
+  tab.press("tab")
+  tab.press("4")
+  for (key, times) in [("up", 20), ("down", 3), ("right", 12), ("left", 2)] {
+    for _ in 0..times { tab.press(key) }
+  }
+
+  expect tab.is_visible("Arrow keys move the tool. Hold Space to use it.")
+  tab.key_down("space")
+  wait(1s)
+  look(tab)
+  expect color_at(tab, vec2(94, 9)).r > 200 and hue_at(tab, vec2(94, 9)) == :ember
+  expect hue_at(tab, vec2(94, -2)) == :ember and hue_at(tab, vec2(94, -4)) != :ember
+}

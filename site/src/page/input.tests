@@ -210,3 +210,35 @@ test "the slab can be stroked with the keyboard alone" {
   expect_books_at_rest(tab)
   expect put_in(tab)[0] != "0"
 }
+
+type KeyEnding = lift_key | move_focus | visit_another_tab
+
+test "each tool works while Space is held, and stops however it's let go" {
+  set_time_limit(4m)
+  (key, line) = each(("1", 0), ("2", 1), ("3", 1), ("4", 2), ("5", 3))
+  ending = each(KeyEnding.all)
+  tab = open_tab("/")
+  tab.press("tab")
+  tab.press(key)
+  tab.key_down("space")
+  for _ in 0..5 {
+    tab.press("left")
+    wait(67ms)
+  }
+
+  match ending {
+    :lift_key => tab.key_up("space")
+    :move_focus => tab.press("tab")
+    :visit_another_tab => {
+      tab.hide()
+      tab.show()
+    }
+  }
+
+  wait(200ms)
+  before = put_in(tab)
+  for other, figure in before { expect (figure != "0") == (other == line) }
+  tab.press("left")
+  wait(200ms)
+  expect put_in(tab) == before
+}
