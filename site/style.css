@@ -13,6 +13,9 @@ h2 { margin: 0 0 6px; font-size: 11px; font-weight: 600; letter-spacing: 0.08em;
 .stage > footer > p { margin: 0; min-height: 1lh; text-align: center; color: #c9cfdb; }
 .bench { position: relative; }
 .bench canvas { position: absolute; inset: 0; width: 100%; height: 100%; touch-action: none; cursor: crosshair; }
+.bench canvas:focus-visible { outline-offset: -2px; }
+#bench-keys { position: absolute; inset: 4px 0 auto; width: fit-content; margin: 0 auto; padding: 0 8px; border-radius: 4px; font-size: 12px; color: #c9cfdb; background: #0d0f16; pointer-events: none; }
+canvas:not(:focus-visible) + #bench-keys { display: none; }
 .bench .alert { position: absolute; inset: 40% 20% auto; }
 
 /* The four domain colors are those of draw/iron.stet, made lighter. */

@@ -145,6 +145,10 @@ test "the arrow keys carry a tool from the slab's middle, and no farther than it
   tab.key_down("space")
   wait(1s)
   look(tab)
-  expect color_at(tab, vec2(94, 9)).r > 200 and hue_at(tab, vec2(94, 9)) == :ember
+  for x in [F32(86), 102] {
+    expect color_at(tab, vec2(x, 9)).r > 200 and hue_at(tab, vec2(x, 9)) == :ember
+  }
+
+  // The top of its ring is on the bare bench.
   expect hue_at(tab, vec2(94, -2)) == :ember and hue_at(tab, vec2(94, -4)) != :ember
 }

@@ -89,7 +89,9 @@ fn take_reading(world: World) {
 pub view Bench() {
   <div class="bench">
     <canvas
-      role="img"
+      role="application"
+      tabindex="0"
+      aria-describedby="bench-keys"
       aria-label="A slab of iron, divided into colored domains. Drag across it to use a tool."
       on.mount={@screen = element}
       on.pointerdown={input.hear_press(event)}
@@ -98,7 +100,11 @@ pub view Bench() {
       on.pointercancel={input.hear_release(event)}
       on.pointerleave={input.hear_leave(event)}
       on.contextmenu={input.hear_menu()}
+      on.keydown={input.hear_key(event)}
+      on.keyup={input.hear_key_up(event)}
+      on.blur={input.hear_blur()}
     ></canvas>
+    <p id="bench-keys">"Arrow keys move the tool. Hold Space to use it."</p>
     if @has_gpu == false { <p class="alert warning">"This page needs WebGPU."</p> }
   </div>
 }

@@ -1,12 +1,12 @@
-// What the person is doing with the pointer and the controls.
+// What the person is doing with the pointer, the keys and the controls.
 import browser
 import shading { Vec2, vec2 }
 import ../controls { Coil, Controls, Tool }
 import ../lesson
-import ../plane
+import ../plane { slab_size }
 
 // There's one tool, so whatever presses first has it, and the rest are ignored until it lets go.
-type Holder = mouse | pen(Int) | finger(Int)
+type Holder = mouse | pen(Int) | finger(Int) | space_bar
 var holder: Holder? = none
 
 var picked = Tool.magnet
@@ -58,7 +58,7 @@ fn press(source: Holder) {
 pub fn hear_move(event: PointerEvent) {
   if not is_heeded(source_of(event)) { return }
   @pointer = place_of(event)
-  if not event.touch and not is_main_button_down(event) { @holder = none }
+  if not event.touch and not is_main_button_down(event) { release(source_of(event)) }
 }
 
 fn is_main_button_down(event: PointerEvent) -> Bool {
@@ -66,16 +66,45 @@ fn is_main_button_down(event: PointerEvent) -> Bool {
   mouse.buttons % 2 == 1
 }
 
-pub fn hear_release(event: PointerEvent) {
-  if is_heeded(source_of(event)) { @holder = none }
+pub fn hear_release(event: PointerEvent) { release(source_of(event)) }
+
+fn release(source: Holder) {
+  if @holder == source { @holder = none }
 }
 
+pub fn hear_leave(event: PointerEvent) { leave(source_of(event)) }
+
 // A drag is followed off the bench, so whatever leaves it isn't dragging any more.
-pub fn hear_leave(event: PointerEvent) {
-  if not is_heeded(source_of(event)) { return }
-  @holder = none
-  @pointer = none
+fn leave(source: Holder) {
+  if is_heeded(source) { @pointer = none }
+  release(source)
 }
+
+const cells_per_arrow = 3
+
+// The arrows move the tool from the slab's middle, or from where it is, and Space presses it.
+pub fn hear_key(event: KeyEvent) {
+  if event.ctrl or event.alt or event.meta { return }
+  way = match event.key {
+    "ArrowRight" => vec2(1, 0)
+    "ArrowDown" => vec2(0, 1)
+    "ArrowLeft" => vec2(-1, 0)
+    "ArrowUp" => vec2(0, -1)
+    " " => Vec2.zero()
+    else => return
+  }
+
+  event.prevent_default()
+  if not is_heeded(:space_bar) { return }
+  @pointer = ((@pointer else slab_size / 2) + way * cells_per_arrow).max(Vec2.zero()).min(slab_size)
+  if event.key == " " and not event.repeat { press(:space_bar) }
+}
+
+pub fn hear_key_up(event: KeyEvent) {
+  if event.key == " " { release(:space_bar) }
+}
+
+pub fn hear_blur() { leave(:space_bar) }
 
 // The browser's menu takes a button's release. A finger that's held still asks for a menu too, but
 // it goes on being reported.
