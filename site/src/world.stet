@@ -27,7 +27,7 @@ pub type World {
 
 pub fn World.new(specimen: Specimen, seed: u32) -> World {
   claim result.slab.ledger == Ledger { opening: energy_of(result.slab) }
-  claim result.magnet.is_clear() and result.coil == 0
+  claim result.magnet.lowered == 0 and result.coil == 0
 
   World { slab: specimen.cut(seed), rng: random.stream(seed, 1) }
 }
@@ -35,7 +35,7 @@ pub fn World.new(specimen: Specimen, seed: u32) -> World {
 pub fn World.step(edit self, controls: Controls) {
   spec before = old @slab.ledger
   spec is_field_steady =
-    controls.coil == old @coil and old @magnet.is_clear() and not controls.is_using(:magnet)
+    controls.coil == old @coil and old @magnet.lowered == 0 and not controls.is_using(:magnet)
 
   // Left alone, the slab keeps its energy, wherever the pointer hovers and whatever it holds.
   claim if is_field_steady and not controls.is_pressed { energy_of(@slab) == energy_of(old @slab) }
@@ -53,6 +53,7 @@ pub fn World.step(edit self, controls: Controls) {
 
   // So the field is steady again within four steps of letting go.
   claim @coil == controls.coil
+  claim @magnet.lowered <= 4
   claim controls.is_using(:magnet) or @magnet.lowered == max(old @magnet.lowered - 1, 0)
 
   // A stroke begins where the magnet is put down, so nothing is stroked on the way there.
