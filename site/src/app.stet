@@ -16,6 +16,9 @@ claim never uses Slab.set_flaw except [World.step]
 claim never uses Slab.warm except [World.step]
 claim never uses Slab.cool except [World.step]
 
+// Nor may it make a copy with other cells or heat, which would open books that hid the change.
+claim never uses Slab.new except [World.new]
+
 live hint = if bench.reading?.is_overheated() == true and input.in_effect.tool != :ice {
   "The slab is too hot to remember much. Cool it with the ice, or take a fresh one."
 } else {
