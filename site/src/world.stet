@@ -51,6 +51,11 @@ pub fn World.step(edit self, controls: Controls) {
   claim @slab.ledger.by_cooling == before.by_cooling
     or (controls.is_using(:ice) and @slab.ledger.by_cooling < before.by_cooling)
 
+  // A flaw is free inside a domain, so the ledger alone wouldn't show one that came by itself.
+  claim controls.is_using(:flaws)
+    or controls.is_using(:mend)
+    or every site in 0..site_count { @slab.cells[site].matter == old @slab.cells[site].matter }
+
   // So the field is steady again within four steps of letting go.
   claim @coil == controls.coil
   claim @magnet.lowered <= 4
