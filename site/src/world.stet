@@ -58,10 +58,10 @@ pub fn World.step(edit self, controls: Controls) {
 
   // So the field is steady again within four steps of letting go.
   claim @coil == controls.coil
-  claim @magnet.lowered <= 4
-  claim controls.is_using(:magnet) or @magnet.lowered == max(old @magnet.lowered - 1, 0)
+  claim controls.is_using(:magnet) or @magnet.lowered == min(max(old @magnet.lowered - 1, 0), 3)
 
   // A stroke begins where the magnet is put down, so nothing is stroked on the way there.
+  claim identical(@hand, controls)
   claim if controls.is_using(:magnet) and not (old @hand).is_using(:magnet) {
     identical(some(@magnet.at), controls.pointer)
   }
