@@ -6,10 +6,20 @@ A slab of 10,240 tiny magnets, written in Stet and drawn by WebGPU. Each points 
     stet prove   # proves the rules
     stet test    # runs the tests
 
+## Questions for the owner
+The spec settles none of these, so each says what the program does today.
+1. **Should the ice make other iron glow?** The glow is measured from the slab's median heat. Ice more than half of a fresh slab, and the rest turns bright orange, though it has gained nothing. Measuring from no lower than room heat would stop that, and would dim old streaks on a cold slab.
+2. **Should a quick stroke be finished after it's let go?** The magnet has a top speed, and lifts wherever it has got to. A stroke across the slab in 0.3 seconds turns only the first half. Finishing it would move the books for up to a second after the release.
+3. **Should the lesson begin on a fresh slab?** It uses the one that's there, so as not to discard it. On one that was iced all over, it says "the slab is still a magnet" at 18%. And even on a fresh lodestone, its "new domains" are gone within three seconds, leaving the slab magnetized as it was before the flame.
+4. **Should the plot show north and south?** It traces only east and west, so an upright stroke hardly moves it. Its caption names whichever heading leads most.
+5. **Should a slab be kept?** A reload discards it, and so does one click on a specimen, even the one that's marked. Nothing asks first.
+6. **Should heat move only one cell in a step?** Trades follow one another. Of a spike of 7,500 units, 80 go farther than the next cell along a row, and none beyond four cells. Trading all at once would stop that, and would change every run.
+
 ## What you can do
 - **Stroke it** with the bar magnet. The cells are left pointing the way that you went, and filings on the bench line up as the slab becomes a magnet.
 - **Swing the coil,** which puts one field across the whole slab, and watch the plot trace a hysteresis loop.
 - **Sprinkle flaws** or mend them, and add or remove heat with the **flame** and the **ice**. The number keys pick a tool.
+- **Use the keyboard.** Tab to the slab, move the tool with the arrows, and hold Space to press it.
 - **Press "Show me"** for a minute's lesson, which works the same tools and goes in the same books.
 - **Take a fresh slab** of pure iron, lodestone or hard steel, which opens fresh books. From its first frame it shows only its own domains, walls and heat.
 
@@ -25,16 +35,19 @@ These are **proved** of the slab, in site/src/rules, for every call that returns
 - A flip changes nothing about a cell but its heading and its heat. Flaws and the outermost ring never turn.
 - Heat spreads only by trades between cells that share a side. Each moves an eighth of their difference, rounded up or down, from the warmer to the cooler. So trading leaves no cell hotter than the hottest was, or colder than the coldest. Trades follow one another, so a little heat can cross several cells in one step.
 
-These are **proved** of every step in world.stet, whatever controls it's given. The compiler checks that nothing else on the page can change a slab's field or flaws, or warm or cool it.
+These are **proved** of every step in world.stet, whatever controls it's given. The compiler checks that nothing else on the page calls a slab's four touches, which set its field and flaws and warm and cool it, and that only a new world makes a slab.
 - Left alone, the slab keeps its total, wherever a tool hovers and however strong a steady coil is.
 - The ledger's lines for flaws, the flame and the ice move only while their own tools are pressed. The flame never takes energy out, and the ice never puts it in.
 - Its line for magnets moves only as the coil is changed, while the magnet is pressed, and for up to four steps afterward, as it lifts.
+- A stroke begins where the magnet is put down, even if it's still lifting from the last one.
+- No flaw comes or goes unless the tool for flaws or for mending is pressed.
 - The outermost ring always runs along the edge, and no tool puts a flaw or a field in it.
 
 The proofs stop there. They don't say that the page passes on what the person really did, or shows what the slab really is, and a slab whose cells never flipped would satisfy those above. These are **only tested**:
-- The page reports a press only while a button or a finger is down. Opening the browser's menu with the mouse lets go. The coil's slider and the lesson count as the pointer.
+- The page reports a press only while the main button, a finger or Space is down, and never runs two presses together. Whichever presses first has the tool until it lets go. Leaving the window lets go too, as does opening the browser's menu with the mouse. If a mouse's release is lost some other way, its next move lets go.
+- The coil's slider, the lesson and the keys count as the pointer.
 - Magnetic energy counts each wall once, out to the edges, and each pair of neighbors trades once in a step. Both are compared with plain versions on random slabs.
-- Each cell feels the field of the magnet and the coil as they are now, and flaws come and go only under their tools. Generated gestures try every tool on every specimen.
+- Each cell feels the field of the magnet and the coil as they are now, and flaws come and go only within reach of the right tool. Generated gestures try every tool on every specimen.
 - Cells do flip, walls snag on flaws, heat spreads evenly, and a stroke magnetizes and warms the slab.
 - What was done to an earlier slab never shows in the picture of a fresh one. The tests compare it with the same slab on a page that has drawn no other.
 - Heat that a slab really gains, from a stroke, a jumping wall or the flame, glows.
@@ -48,4 +61,4 @@ The glow is like a thermal camera's. It shows what's warmer than most of the sla
 ## The code
 In site/src, rules/ has the physics in whole numbers, starting from slab.stet. world.stet applies the pointer to it, draw/ has the shaders, and page/ has the controls and instruments. Whatever one frame leaves for the next belongs in draw/maps.stet's `Afterimage`, which is dropped with its slab.
 
-The page uses Stet's look and icons. It leaves out extra/data_table, since the books are two short lists with nothing to sort, and extra/zoomable, since dragging has to move the tools. The layout is fixed, so it has no extra/panes.
+The page uses Stet's look, icons, shortcuts and tooltips. It leaves out extra/data_table, since the books are two short lists with nothing to sort, and extra/zoomable, since dragging has to move the tools. The layout is fixed, so it has no extra/panes.
