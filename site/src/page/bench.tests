@@ -190,3 +190,55 @@ test "a last-moment tap on one slab doesn't land on the next" {
   _ = expect_plain_slab(tab, :lodestone, [200ms])
   expect tab.texts(css("#put-in dd"))[1..5] == ["0", "0", "0", "0"]
 }
+
+// Frosts the slab from its left edge to about 17 cells beyond the last of these columns.
+fn frost(tab: BrowserTab, columns: [F32]) {
+  for x in columns {
+    for y in [F32(10), 40, 70] { hold(tab, :ice, vec2(x, y), 1500ms) }
+  }
+
+  tab.hover(css("h1"))
+}
+
+// Frosted iron is pale all over, where bare iron is mostly dark ground. Flaws are gray in both.
+fn is_frosted(tab: BrowserTab, at: Vec2) -> Bool {
+  iron = colors_along(tab, at - 3, at + vec2(3, 2), 20).filter(color => hue_of(color) != :gray)
+  iron.count(color => 90 < color.r < color.b) * 4 > iron.size * 3
+}
+
+test "iron that the ice didn't reach keeps its colors, and still glows as it's stroked" {
+  set_time_limit(15m)
+  tab = open_bench()
+  tab.click("Lodestone")
+  wait(2s)
+  frost(tab, [10, 35, 60])
+  wait(3s)
+  look(tab)
+  for x in [F32(5), 38, 68] { expect is_frosted(tab, vec2(x, 40)) }
+  expect not is_frosted(tab, vec2(112, 40))
+
+  quarter = List
+    .filled_by(10, k => F32(k) * 8 + 4)
+    .flat_map(y => colors_along(tab, vec2(96.5, y), vec2(127.5, y), 20))
+  expect count_of(:ember, quarter) == 0
+  expect [Hue.green, :blue, :purple, :sky].count(hue => count_of(hue, quarter) > 10) >= 3
+
+  tab.click(role(:button, "Magnet"))
+  tab.set_gpu_drawing(true)
+  looking.stroke(tab, vec2(112, 2), vec2(112, 78))
+  expect count_of(:ember, colors_along(tab, vec2(112, 20), vec2(112, 60), 20)) > 8
+}
+
+test "a flame glows in the middle of an iced slab, whose corners stay frosted" {
+  set_time_limit(15m)
+  tab = open_bench()
+  frost(tab, [10, 37, 64, 91, 118])
+  hold(tab, :flame, middle, 2s)
+  tab.hover(css("h1"))
+  look(tab)
+  expect count_of(:ember, colors_along(tab, middle - vec2(11, 0), middle + vec2(11, 0), 20)) > 8
+  expect looking.color_at(tab, middle).r > 200
+  for corner in [vec2(4, 4), vec2(124, 4), vec2(4, 76), vec2(124, 76)] {
+    expect is_frosted(tab, corner)
+  }
+}
