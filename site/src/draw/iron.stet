@@ -66,7 +66,7 @@ fn needle_at(maps: Maps, at: Vec2, pixel_size: F32) -> F32 {
 
 // From 0 to 1. Like a thermal camera, this picks out what's warmer than the rest of the slab or has
 // just warmed. Iron that's hot enough to forget its heading glows whatever the rest is like.
-fn glow_of(warmth: Rgba) -> F32 {
+pub fn glow_of(warmth: Rgba) -> F32 {
   streak = 1 - exp(-max(max(warmth.g, 0) * 0.5 + max(warmth.b, 0) * 2.2 - 10, 0) / 70)
   red_heat = smoothstep(2400, 4600, warmth.r) * 0.55 + smoothstep(4000, 9000, warmth.r) * 0.45
   1 - (1 - streak * 0.72) * (1 - red_heat)

@@ -113,7 +113,6 @@ fn follow_headings(edit trail: Trail, cells: gpu.Buffer<u32>, ease: F32) -> Text
   })
 }
 
-// Alpha is the heat of a moment ago. It changes too slowly for a 16-bit float to follow.
 fn follow_heat(
   edit trail: Trail,
   cells: gpu.Buffer<u32>,
@@ -123,13 +122,17 @@ fn follow_heat(
 ) -> Texture {
   trail.advance((edit pass, last) => {
     pass.fill_with_alpha(:replace, pixel => {
-      heat = cell_under(pixel, cells).heat()
       before = last.load(pixel.column(), pixel.row())
-      if before == transparent { return rgba(heat, 0, 0, heat) }
-      (now, earlier) = (shading.mix(before.r, heat, quick), shading.mix(before.a, heat, slow))
-      rgba(now, now - usual, now - earlier, earlier)
+      next_warmth(before, cell_under(pixel, cells).heat(), usual, quick, slow)
     })
   })
+}
+
+// Alpha is the heat of a moment ago. It changes too slowly for a 16-bit float to follow.
+fn next_warmth(before: Rgba, heat: F32, usual: F32, quick: F32, slow: F32) -> Rgba {
+  if before == transparent { return rgba(heat, 0, 0, heat) }
+  (now, earlier) = (shading.mix(before.r, heat, quick), shading.mix(before.a, heat, slow))
+  rgba(now, now - usual, now - earlier, earlier)
 }
 
 fn blur(edit frame: Frame, map: Texture) -> Texture {

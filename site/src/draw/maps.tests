@@ -1,0 +1,58 @@
+// These work out each cell's glow as the shaders do, but on the CPU, where many slabs can be tried.
+import random
+import ../brushes
+import ../rules/cell { Cell }
+import ../rules/heat { Stores }
+import ./iron { glow_of }
+
+fn slab_with(stores: Stores) -> Slab {
+  Slab(List.filled(site_count, Cell { heading: :east }), stores, 1)
+}
+
+const steps_per_frame = 4
+
+fn draw_frame(edit warmth: List<Rgba>, slab: Slab) {
+  seconds = F32(steps_per_frame) / 60
+  (usual, quick, slow) = (usual_heat(slab), easing(seconds, 0.1), easing(seconds, 0.8))
+  for site, heat in slab.stores {
+    warmth[site] = next_warmth(warmth[site], F32(heat), usual, quick, slow)
+  }
+}
+
+// No cell flips here, so the ice is the only thing that could make one glow.
+test "however a slab is iced, none of its iron that's at room heat glows" (seed: u32) {
+  set_time_limit(5m)
+  var rng = random.new(seed), slab = slab_with(List.filled(site_count, 1500))
+  var warmth = List.filled(site_count, transparent)
+  draw_frame(edit warmth, slab)
+  for _ in 0..12 {
+    at = vec2(F32(rng.float()), F32(rng.float())) * slab_size
+    steps_held = 1 + rng.below(40)
+    for step in 0..40 {
+      if step < steps_held { brushes.apply(:ice, edit slab, at, edit rng) }
+      slab.trade_heat()
+      if step % steps_per_frame != 0 { continue }
+      draw_frame(edit warmth, slab)
+      for site, heat in slab.stores {
+        if heat == 1500 { expect glow_of(warmth[site]) == 0 }
+      }
+    }
+  }
+}
+
+// The slab has five bands, so the third warmest is its median. None is hot enough to glow for that.
+type Mild = Int where 0 <= it <= 2400
+
+test "steady iron glows only as far as it's above both most of the slab and room heat" (
+  bands: [Mild; 5],
+) {
+  band_size = site_count / 5
+  slab = slab_with(List.filled_by(site_count, site => bands[site / band_size]))
+  var warmth = List.filled(site_count, transparent)
+  for _ in 0..2 { draw_frame(edit warmth, slab) }
+  for k, heat in bands {
+    excess = min(heat - bands.sorted()[2], heat - 1500)
+    expected = glow_of(rgba(F32(heat), F32(excess), 0, 0))
+    expect (glow_of(warmth[k * band_size]) - expected).abs() < 0.001
+  }
+}
