@@ -8,12 +8,11 @@ A slab of 10,240 tiny magnets, written in Stet and drawn by WebGPU. Each points 
 
 ## Questions for the owner
 The spec settles none of these, so each says what the program does today.
-1. **Should the ice make other iron glow?** The glow is measured from the slab's median heat. Ice more than half of a fresh slab, and the rest turns bright orange, though it has gained nothing. Measuring from no lower than room heat would stop that, and would dim old streaks on a cold slab.
-2. **Should a quick stroke be finished after it's let go?** The magnet has a top speed, and lifts wherever it has got to. A stroke across the slab in 0.3 seconds turns only the first half. Finishing it would move the books for up to a second after the release.
-3. **Should the lesson begin on a fresh slab?** It uses the one that's there, so as not to discard it. On one that was iced all over, it says "the slab is still a magnet" at 18%. And even on a fresh lodestone, its "new domains" are gone within three seconds, leaving the slab magnetized as it was before the flame.
-4. **Should the plot show north and south?** It traces only east and west, so an upright stroke hardly moves it. Its caption names whichever heading leads most.
-5. **Should a slab be kept?** A reload discards it, and so does one click on a specimen, even the one that's marked. Nothing asks first.
-6. **Should heat move only one cell in a step?** Trades follow one another. Of a spike of 7,500 units, 80 go farther than the next cell along a row, and none beyond four cells. Trading all at once would stop that, and would change every run.
+1. **Should a quick stroke be finished after it's let go?** The magnet has a top speed, and lifts wherever it has got to. A stroke across the slab in 0.3 seconds turns only the first half. Finishing it would move the books for up to a second after the release.
+2. **Should the lesson begin on a fresh slab?** It uses the one that's there, so as not to discard it. On one that was iced all over, it says "the slab is still a magnet" at 18%. And even on a fresh lodestone, its "new domains" are gone within three seconds, leaving the slab magnetized as it was before the flame.
+3. **Should the plot show north and south?** It traces only east and west, so an upright stroke hardly moves it. Its caption names whichever heading leads most.
+4. **Should a slab be kept?** A reload discards it, and so does one click on a specimen, even the one that's marked. Nothing asks first.
+5. **Should heat move only one cell in a step?** Trades follow one another. Of a spike of 7,500 units, 80 go farther than the next cell along a row, and none beyond four cells. Trading all at once would stop that, and would change every run.
 
 ## What you can do
 - **Stroke it** with the bar magnet. The cells are left pointing the way that you went, and filings on the bench line up as the slab becomes a magnet.
@@ -51,12 +50,13 @@ The proofs stop there. They don't say that the page passes on what the person re
 - Cells do flip, walls snag on flaws, heat spreads evenly, and a stroke magnetizes and warms the slab.
 - What was done to an earlier slab never shows in the picture of a fresh one. The tests compare it with the same slab on a page that has drawn no other.
 - Heat that a slab really gains, from a stroke, a jumping wall or the flame, glows.
-- Domains, needles, walls, flaws, filings and tools are drawn where they are, at a sample of places. `slow/plant_faults.py` shows that these tests and the pointer's can fail, by planting 25 faults in turn. It takes three minutes, so run it by hand when you change them.
+- Ice never makes iron that's at room heat glow. Generated icings try the shaders' formulas on the CPU, and one is checked in the picture.
+- Domains, needles, walls, flaws, filings and tools are drawn where they are, at a sample of places. `slow/plant_faults.py` shows that these tests and the pointer's can fail, by planting 26 faults in turn. It takes three minutes, so run it by hand when you change them.
 - The figures on the page, and the plot.
 
 Any index or sum that the compiler can't prove safe is **checked at run time**, where a failure is a panic and not a wrong figure. Nothing checks the picture's decoration, such as its shadows and the pulses on the coils, and the tests draw only on a software GPU.
 
-The glow is like a thermal camera's. It shows what's warmer than most of the slab or has just warmed, as well as what's very hot. The magnet's field is simpler than a real one: it points one way, and the arcs around the bar are only a sketch.
+The glow is like a thermal camera's. It shows what's warmer than most of the slab, but only as far as that's also above room heat, which is 1,500 units a cell. It also shows what has just warmed, and what's very hot. The magnet's field is simpler than a real one: it points one way, and the arcs around the bar are only a sketch.
 
 ## The code
 In site/src, rules/ has the physics in whole numbers, starting from slab.stet. world.stet applies the pointer to it, draw/ has the shaders, and page/ has the controls and instruments. Whatever one frame leaves for the next belongs in draw/maps.stet's `Afterimage`, which is dropped with its slab.

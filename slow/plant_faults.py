@@ -41,7 +41,10 @@ FAULTS = {
     ("draw/scene.tests", "warmer than the rest"): [
         ("the glow is misplaced", "draw/iron.stet", "warmth, at)", "warmth, at + vec2(4, 0))"),
         ("a warm patch doesn't glow", "draw/maps.stet", "now - usual", "usual - usual"),
-        ("the whole slab glows", "draw/maps.stet", "sample[sample.size / 2]", "sample[0] / 2"),
+        ("the whole slab glows", "draw/maps.stet", "usual_heat(slab),", "usual_heat(slab) / 2,"),
+    ],
+    ("page/bench.tests", "didn't reach"): [
+        ("ice makes the rest glow", "draw/maps.stet", "/ 2], room_heat)", "/ 2], room_heat * 0)"),
     ],
     ("draw/iron.tests", "iron glows"): [
         ("red heat doesn't glow", "draw/iron.stet", "(1 - red_heat)", "(1 - red_heat * 0)"),

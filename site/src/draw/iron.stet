@@ -64,8 +64,8 @@ fn needle_at(maps: Maps, at: Vec2, pixel_size: F32) -> F32 {
   shading.mix(coverage(max(sides, notch), pixel_size), 0.25, smoothstep(0.2, 0.4, pixel_size))
 }
 
-// From 0 to 1. Like a thermal camera, this picks out what's warmer than the rest of the slab or has
-// just warmed. Iron that's hot enough to forget its heading glows whatever the rest is like.
+// From 0 to 1. Like a thermal camera, this picks out what's warmer than both the room and the rest
+// of the slab, or has just warmed. Iron that's hot enough to forget its heading always glows.
 pub fn glow_of(warmth: Rgba) -> F32 {
   streak = 1 - exp(-max(max(warmth.g, 0) * 0.5 + max(warmth.b, 0) * 2.2 - 10, 0) / 70)
   red_heat = smoothstep(2400, 4600, warmth.r) * 0.55 + smoothstep(4000, 9000, warmth.r) * 0.45

@@ -7,6 +7,7 @@ import ../plane { slab_size }
 import ../rules/cell { Heading, Matter }
 import ../rules/lattice { columns, rows, site_count }
 import ../rules/slab { Slab }
+import ../specimens { room_heat }
 
 pub data Maps {
   // How much a cell has lately pointed east, south, west and north.
@@ -63,11 +64,12 @@ pub fn Maps.new(edit frame: Frame, edit afterimage: Afterimage, slab: Slab, seco
   Maps { headings, domains: blur(edit frame, headings), matter, warmth: blur(edit frame, heat) }
 }
 
-// The median of a scattering of cells. Unlike the mean, one hot or cold spot doesn't move it.
+// The median of a scattering of cells. Unlike the mean, one hot or cold spot doesn't move it. It's
+// never below room heat, or icing most of a slab would make the rest look hot.
 fn usual_heat(slab: Slab) -> F32 {
   stride = 37
   sample = List.filled_by(site_count / stride, k => slab.stores[k * stride]).sorted()
-  F32(sample[sample.size / 2])
+  F32(max(sample[sample.size / 2], room_heat))
 }
 
 // A cell as the GPU is sent it: two bits of heading, two of matter, and then its heat.

@@ -223,10 +223,13 @@ test "iron that the ice didn't reach keeps its colors, and still glows as it's s
   expect count_of(:ember, quarter) == 0
   expect [Hue.green, :blue, :purple, :sky].count(hue => count_of(hue, quarter) > 10) >= 3
 
+  // The stroke turns the domain at the top, and not the one below it, which already points south.
+  expect count_of(:green, colors_along(tab, vec2(110, 6), vec2(110, 16), 20)) > 12
   tab.click(role(:button, "Magnet"))
   tab.set_gpu_drawing(true)
   looking.stroke(tab, vec2(112, 2), vec2(112, 78))
-  expect count_of(:ember, colors_along(tab, vec2(112, 20), vec2(112, 60), 20)) > 8
+  expect count_of(:ember, colors_along(tab, vec2(110, 6), vec2(110, 16), 20)) > 12
+  expect count_of(:ember, colors_along(tab, vec2(112, 30), vec2(112, 50), 20)) == 0
 }
 
 test "a flame glows in the middle of an iced slab, whose corners stay frosted" {
