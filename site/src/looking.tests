@@ -1,6 +1,7 @@
-// Helpers for tests that look at the picture.
-import shading { Vec2 }
-import test_tabs { BrowserTab, TestColor, css, open_blank_tab, wait }
+// Helpers for tests that work the bench and look at it.
+import shading { Vec2, vec2 }
+import test_tabs { BrowserTab, TestColor, css, open_blank_tab, role, wait }
+import ./controls { Tool }
 import ./plane
 import ./rules/cell { Heading }
 
@@ -53,6 +54,23 @@ pub fn stroke(tab: BrowserTab, from: Vec2, to: Vec2) {
   }
 }
 
+pub fn hold(tab: BrowserTab, tool: Tool, at: Vec2, time: Duration) {
+  tab.click(role(:button, tool.label))
+  point_at(tab, at)
+  tab.pointer_down()
+  wait(time)
+  tab.pointer_up()
+}
+
+// Frosts the slab from its left edge to about 17 cells beyond the last of these columns.
+pub fn frost(tab: BrowserTab, columns: [F32]) {
+  for x in columns {
+    for y in [F32(10), 40, 70] { hold(tab, :ice, vec2(x, y), 1500ms) }
+  }
+
+  tab.hover(css("h1"))
+}
+
 pub type Hue = white | gray | ember | green | sky | blue | purple
 
 pub fn hue_of(color: TestColor) -> Hue {
@@ -75,3 +93,9 @@ pub table hue_for(heading: Heading) -> Hue {
 pub fn hue_at(tab: BrowserTab, at: Vec2) -> Hue { hue_of(color_at(tab, at)) }
 
 pub fn brightness(color: TestColor) -> Int { color.r + color.g + color.b }
+
+// One side of the books, which is "put-in" or "found".
+pub fn figures(tab: BrowserTab, list: Str) -> List<Int> {
+  tab.texts(css("#{list} dd"))
+    .map(text => text.replace(",", "").to_int() else panic("not a number"))
+}

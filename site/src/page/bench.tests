@@ -2,7 +2,7 @@ import random { Rng }
 import shading { Vec2, vec2 }
 import test_tabs { BrowserTab, TestColor, becomes_true, css, role, wait }
 import ../controls { Tool }
-import ../looking { Hue, colors_along, hue_at, hue_of, look, open_bench, point_at }
+import ../looking { Hue, colors_along, frost, hold, hue_at, hue_of, look, open_bench, point_at }
 import ../plane { slab_size }
 
 with test_tabs
@@ -15,14 +15,6 @@ fn open_small_bench() -> BrowserTab {
   tab = open_bench()
   tab.resize(320, 1400)
   tab
-}
-
-fn hold(tab: BrowserTab, tool: Tool, at: Vec2, time: Duration) {
-  tab.click(role(:button, tool.label))
-  point_at(tab, at)
-  tab.pointer_down()
-  wait(time)
-  tab.pointer_up()
 }
 
 fn tap(tab: BrowserTab, tool: Tool, at: Vec2) { hold(tab, tool, at, 0ms) }
@@ -191,15 +183,6 @@ test "a last-moment tap on one slab doesn't land on the next" {
   expect tab.texts(css("#put-in dd"))[1..5] == ["0", "0", "0", "0"]
 }
 
-// Frosts the slab from its left edge to about 17 cells beyond the last of these columns.
-fn frost(tab: BrowserTab, columns: [F32]) {
-  for x in columns {
-    for y in [F32(10), 40, 70] { hold(tab, :ice, vec2(x, y), 1500ms) }
-  }
-
-  tab.hover(css("h1"))
-}
-
 // Frosted iron is pale all over, where bare iron is mostly dark ground. Flaws are gray in both.
 fn is_frosted(tab: BrowserTab, at: Vec2) -> Bool {
   iron = colors_along(tab, at - 3, at + vec2(3, 2), 20).filter(color => hue_of(color) != :gray)
@@ -244,4 +227,19 @@ test "a flame glows in the middle of an iced slab, whose corners stay frosted" {
   for corner in [vec2(4, 4), vec2(124, 4), vec2(4, 76), vec2(124, 76)] {
     expect is_frosted(tab, corner)
   }
+}
+
+test "the lesson's first frame has none of the last slab's frost" {
+  set_time_limit(15m)
+  tab = open_small_bench()
+  tab.click("Hard steel")
+  frost(tab, [10, 37, 64, 91, 118])
+  tab.type("Coil", "40")
+  look(tab)
+  places = [vec2(10, 10), vec2(40, 70), middle, vec2(90, 20), vec2(118, 70)]
+  expect places.all(at => is_frosted(tab, at))
+  tab.click("Show me")
+  look(tab, time: 67ms)
+  expect not places.any(at => is_frosted(tab, at))
+  for hue in [Hue.green, :blue, :purple, :sky] { expect count_of(hue, picture_of(tab)) > 3 }
 }

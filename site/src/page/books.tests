@@ -1,12 +1,8 @@
 import test_tabs { BrowserTab, css, open_tab, wait }
+import ../looking { figures }
 import ../specimens { Specimen }
 
 with test_tabs
-
-fn figures(tab: BrowserTab, list: Str) -> List<Int> {
-  tab.texts(css("#{list} dd"))
-    .map(text => text.replace(",", "").to_int() else panic("not a number"))
-}
 
 test "a fresh slab opens fresh books, in which walls turn to heat and the totals agree" {
   tab = open_tab("/")
