@@ -1,20 +1,80 @@
 import test_tabs { BrowserTab, css, open_tab, role, wait }
+import ./controls { Coil }
 import ./looking { figures, frost }
 import ./readings { Reading }
+import ./rules/cell { Heading }
+import ./rules/lattice { site_count }
+import ./rules/slab { Slab }
+import ./specimens { Specimen }
 import ./world { World }
 
-test "the slab really is a magnet when the lesson says so, and ends up cool" {
-  set_time_limit(2m)
-  var world = World(:lodestone, 1)
-  while cue_at(world.steps) is some(cue) {
-    world.step(cue.controls)
-    if cue.caption == Part.remember.caption {
-      response = Reading(world.slab).response
-      expect response.field == 0.0 and response.magnetization > 0.8
+// The figure under the plot, from 0 to 1.
+fn figure_of(reading: Reading) -> F64 {
+  max(reading.response.magnetization.abs(), reading.response.southward.abs())
+}
+
+fn expect_new_domains(slab: Slab) {
+  reading = Reading(slab)
+  expect figure_of(reading) < 0.39
+  iron = slab.cells.filter(cell => cell.matter == :iron)
+  expect Heading.all.count(way => iron.count(cell => cell.heading == way) * 10 >= iron.size) >= 3
+  expect 1350 * site_count <= reading.audit.as_heat <= 1650 * site_count
+
+  // Cells that pointed every way at random would pass those too, with ten times as much wall.
+  expect reading.audit.in_walls < 100_000
+}
+
+fn expect_stroke(heading: Heading, was: Reading, now: Reading) {
+  expect (now.response.magnetization - was.response.magnetization) * F64(heading.x) > 0.2
+  expect now.ledger.by_field > was.ledger.by_field and now.audit.as_heat > was.audit.as_heat
+}
+
+// A new part won't compile until this says what its caption promises.
+fn expect_as_said(part: Part, was: Reading, readings: [Reading], after: Slab) {
+  now = Reading(after)
+  match part {
+    :stroke_east => expect_stroke(:east, was, now)
+    :stroke_west => expect_stroke(:west, was, now)
+    :settle => expect now.ledger == was.ledger and now.audit.in_walls < was.audit.in_walls
+    :swing => {
+      // With no field, the plot is at one height on the way out and another on the way back.
+      heights =
+        readings.filter(seen => seen.response.field == 0.0).map(seen => seen.response.magnetization)
+      expect heights.any(height => height > 0.6) and heights.any(height => height < -0.6)
+    }
+    :remember => for seen in readings {
+      expect seen.response.field == 0.0 and seen.response.magnetization > 0.8
+    }
+    :burn => for seen in readings {
+      // These are the flame's last step, and those after it.
+      if seen.ledger.by_warming == now.ledger.by_warming { expect figure_of(seen) < 0.24 }
+    }
+    :quench => {
+      expect now.audit.as_heat < was.audit.as_heat
+      expect_new_domains(after)
     }
   }
+}
 
-  expect world.steps == 52 * 60 and not Reading(world.slab).is_overheated()
+fn lesson_world() -> World { World(:lodestone, 1) }
+
+test "each part of the lesson shows what its caption says, and the new domains last" {
+  set_time_limit(10m)
+  var world = lesson_world()
+  for part in Part.all {
+    before = Reading(world.slab)
+    var readings = List<Reading>()
+    while cue_at(world.steps) is some(cue) and cue.caption == part.caption {
+      world.step(cue.controls)
+      readings.push(Reading(world.slab))
+    }
+
+    expect_as_said(part, before, readings, world.slab)
+  }
+
+  expect cue_at(world.steps) is none and world.steps <= 90 * 60
+  for _ in 0..10 * 60 { world.step(Controls {}) }
+  expect_new_domains(world.slab)
 }
 
 test "the lesson runs only when it's asked for, and gives way to the person" with test_tabs {
@@ -89,4 +149,52 @@ test "after iced steel, the lesson shows what it says, and does the same again" 
   tab.click("Show me")
   expect figures(tab, "put-in") == opening
   expect watch_lesson(tab) == closing
+}
+
+// No time passes between these, so a tap may still be on its way to the slab as the lesson starts.
+type Deed = take_slab(Specimen) | use_tool(Tool, is_held: Bool) | swing(Coil) | start_lesson | pause
+type Deeds = List<Deed> where it.size <= 6
+type FrameRate = Int where 15 <= it <= 144
+
+fn carry_out(tab: BrowserTab, deed: Deed) {
+  match deed {
+    :take_slab(specimen) => tab.click(specimen.label)
+    :use_tool(tool, is_held) => {
+      tab.click(role(:button, tool.label))
+      tab.focus(css("canvas"))
+      tab.key_down("space")
+      if is_held { wait(300ms) }
+      tab.key_up("space")
+    }
+    :swing(coil) => tab.type("Coil", "{coil}")
+    :start_lesson => {
+      if tab.is_visible("Stop") { tab.click("Stop") }
+      tab.click("Show me")
+    }
+    :pause => wait(300ms)
+  }
+}
+
+// So what's tested of the lesson's own world, above, is true of the page.
+test "whatever came before it, the page plays the lesson step for step" (
+  deeds: Deeds,
+  frame_rate: FrameRate,
+) with test_tabs {
+  set_time_limit(10m)
+  tab = open_tab("/")
+  tab.set_frame_rate(frame_rate)
+  for deed in deeds { carry_out(tab, deed) }
+  carry_out(tab, :start_lesson)
+  wait(5s)
+
+  // The page is a few steps behind the clock, and its first stroke is under way.
+  var world = lesson_world(), recent = List<List<Int>>()
+  while world.steps < 5 * 60 and cue_at(world.steps) is some(cue) {
+    world.step(cue.controls)
+    if world.steps < 5 * 60 - 16 { continue }
+    audit = world.slab.audit()
+    recent.push([audit.as_heat, audit.in_walls, audit.in_field, audit.total()])
+  }
+
+  expect world.slab.ledger.by_field != 0 and recent.has(figures(tab, "found"))
 }
