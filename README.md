@@ -9,18 +9,17 @@ A slab of 10,240 tiny magnets, written in Stet and drawn by WebGPU. Each points 
 ## Questions for the owner
 The spec settles none of these, so each says what the program does today.
 1. **Should a quick stroke be finished after it's let go?** The magnet has a top speed, and lifts wherever it has got to. A stroke across the slab in 0.3 seconds turns only the first half. Finishing it would move the books for up to a second after the release.
-2. **Should the lesson begin on a fresh slab?** It uses the one that's there, so as not to discard it. On one that was iced all over, it says "the slab is still a magnet" at 18%. And even on a fresh lodestone, its "new domains" are gone within three seconds, leaving the slab magnetized as it was before the flame.
-3. **Should the plot show north and south?** It traces only east and west, so an upright stroke hardly moves it. Its caption names whichever heading leads most.
-4. **Should a slab be kept?** A reload discards it, and so does one click on a specimen, even the one that's marked. Nothing asks first.
-5. **Should heat move only one cell in a step?** Trades follow one another. Of a spike of 7,500 units, 80 go farther than the next cell along a row, and none beyond four cells. Trading all at once would stop that, and would change every run.
+2. **Should the plot show north and south?** It traces only east and west, so an upright stroke hardly moves it. Its caption names whichever heading leads most.
+3. **Should a slab be kept?** A reload discards it, and so does one click on a specimen, even the one that's marked. Nothing asks first.
+4. **Should heat move only one cell in a step?** Trades follow one another. Of a spike of 7,500 units, 80 go farther than the next cell along a row, and none beyond four cells. Trading all at once would stop that, and would change every run.
 
 ## What you can do
 - **Stroke it** with the bar magnet. The cells are left pointing the way that you went, and filings on the bench line up as the slab becomes a magnet.
 - **Swing the coil,** which puts one field across the whole slab, and watch the plot trace a hysteresis loop.
 - **Sprinkle flaws** or mend them, and add or remove heat with the **flame** and the **ice**. The number keys pick a tool.
 - **Use the keyboard.** Tab to the slab, move the tool with the arrows, and hold Space to press it.
-- **Press "Show me"** for a minute's lesson, which works the same tools and goes in the same books.
-- **Take a fresh slab** of pure iron, lodestone or hard steel, which opens fresh books. From its first frame it shows only its own domains, walls and heat.
+- **Press "Show me"** for an 85-second lesson, which works the same tools and goes in the same books. It first takes a fresh lodestone, the same one every time, so a teacher can rehearse. Stopping it leaves its slab on the bench.
+- **Take a fresh slab** of pure iron, lodestone or hard steel, which opens fresh books. It's a different slab each time. From its first frame it shows only its own domains, walls and heat.
 
 ## The rules
 A wall costs 100 units for each cell's length of it, or 120 between opposite headings, and nothing beside a flaw. A cell's energy is also lower when it points along the field. The cells of the outermost ring are set fast, and run along the edge.
@@ -34,7 +33,7 @@ These are **proved** of the slab, in site/src/rules, for every call that returns
 - A flip changes nothing about a cell but its heading and its heat. Flaws and the outermost ring never turn.
 - Heat spreads only by trades between cells that share a side. Each moves an eighth of their difference, rounded up or down, from the warmer to the cooler. So trading leaves no cell hotter than the hottest was, or colder than the coldest. Trades follow one another, so a little heat can cross several cells in one step.
 
-These are **proved** of every step in world.stet, whatever controls it's given. The compiler checks that nothing else on the page calls a slab's four touches, which set its field and flaws and warm and cool it, and that only a new world makes a slab.
+These are **proved** of every step in world.stet, whatever controls it's given. The compiler checks that nothing else on the page calls a slab's four touches, which set its field and flaws and warm and cool it, that only a new world makes a slab, and that only the function which takes the lesson's slab starts the lesson.
 - Left alone, the slab keeps its total, wherever a tool hovers and however strong a steady coil is.
 - The ledger's lines for flaws, the flame and the ice move only while their own tools are pressed. The flame never takes energy out, and the ice never puts it in.
 - Its line for magnets moves only as the coil is changed, while the magnet is pressed, and for up to four steps afterward, as it lifts.
@@ -51,7 +50,8 @@ The proofs stop there. They don't say that the page passes on what the person re
 - What was done to an earlier slab never shows in the picture of a fresh one. The tests compare it with the same slab on a page that has drawn no other.
 - Heat that a slab really gains, from a stroke, a jumping wall or the flame, glows.
 - Ice never makes iron that's at room heat glow. Generated icings try the shaders' formulas on the CPU, and one is checked in the picture.
-- Domains, needles, walls, flaws, filings and tools are drawn where they are, at a sample of places. `slow/plant_faults.py` shows that these tests and the pointer's can fail, by planting 26 faults in turn. It takes three minutes, so run it by hand when you change them.
+- The lesson shows what each caption says, and plays the same whatever was on the bench before it. The figure under the plot is at least 60% while the slab is "still a magnet", and under 25% when the flame lifts. At the end, and ten seconds later, it's under 40%, three headings or more each have a tenth of the cells that can flip, and the mean heat is within 150 units of room heat.
+- Domains, needles, walls, flaws, filings and tools are drawn where they are, at a sample of places. `slow/plant_faults.py` shows that these tests and the pointer's can fail, by planting 28 faults in turn. It takes three minutes, so run it by hand when you change them.
 - The figures on the page, and the plot.
 
 Any index or sum that the compiler can't prove safe is **checked at run time**, where a failure is a panic and not a wrong figure. Nothing checks the picture's decoration, such as its shadows and the pulses on the coils, and the tests draw only on a software GPU.

@@ -64,6 +64,10 @@ FAULTS = {
         ("the bar is mirrored", "draw/magnets.stet", "(magnet.angle)", "(-magnet.angle)"),
         ("the bar has two south poles", "draw/magnets.stet", "letter_n(local", "letter_s(local"),
     ],
+    ("lesson.tests", "step for step"): [
+        ("the lesson's slab varies", "page/bench.stet", "lesson.seed)", "@cupboard_seed)"),
+        ("a late tap spoils the lesson", "page/bench.stet", "input.forget_unseen_presses()", ""),
+    ],
     ("page/input.tests", "neither hovering"): [
         ("any button presses", "page/input.stet", "event.button != 0", "event.button < 0"),
         ("hovering presses", "page/input.stet", "@holder is not none,", "true,"),

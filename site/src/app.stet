@@ -19,6 +19,9 @@ claim never uses Slab.cool except [World.step]
 // Nor may it make a copy with other cells or heat, which would open books that hid the change.
 claim never uses Slab.new except [World.new]
 
+// The lesson's words are true only of its own slab.
+claim never uses input.hand_to_lesson except [bench.start_lesson]
+
 live hint = if bench.reading?.is_overheated() == true and input.in_effect.tool != :ice {
   "The slab is too hot to remember much. Cool it with the ice, or take a fresh one."
 } else {
@@ -65,7 +68,7 @@ view Key() {
 view LessonButton() {
   <button
     class="primary"
-    on.click={if input.cue is none { input.start_lesson() } else { input.stop_lesson() }}
+    on.click={if input.cue is none { bench.start_lesson() } else { input.stop_lesson() }}
   >
     if input.cue is none {
       <Icon name={icons.play}/>"Show me"

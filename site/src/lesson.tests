@@ -1,11 +1,11 @@
+import random
 import test_tabs { BrowserTab, css, open_tab, role, wait }
 import ./controls { Coil }
-import ./looking { figures, frost }
+import ./looking { figures }
 import ./readings { Reading }
 import ./rules/cell { Heading }
 import ./rules/lattice { site_count }
-import ./rules/slab { Slab }
-import ./specimens { Specimen }
+import ./rules/slab { Ledger, Slab }
 import ./world { World }
 
 // The figure under the plot, from 0 to 1.
@@ -33,9 +33,13 @@ fn expect_stroke(heading: Heading, was: Reading, now: Reading) {
 fn expect_as_said(part: Part, was: Reading, readings: [Reading], after: Slab) {
   now = Reading(after)
   match part {
+    :fresh => expect specimen == :lodestone and now.ledger == Ledger { opening: was.audit.total() }
     :stroke_east => expect_stroke(:east, was, now)
     :stroke_west => expect_stroke(:west, was, now)
-    :settle => expect now.ledger == was.ledger and now.audit.in_walls < was.audit.in_walls
+    :settle => {
+      // A tenth is more than walls lose by trembling.
+      expect now.ledger == was.ledger and now.audit.in_walls * 10 < was.audit.in_walls * 9
+    }
     :swing => {
       // With no field, the plot is at one height on the way out and another on the way back.
       heights =
@@ -53,10 +57,11 @@ fn expect_as_said(part: Part, was: Reading, readings: [Reading], after: Slab) {
       expect now.audit.as_heat < was.audit.as_heat
       expect_new_domains(after)
     }
+    :hand_over => expect_new_domains(after)
   }
 }
 
-fn lesson_world() -> World { World(:lodestone, 1) }
+fn lesson_world() -> World { World(specimen, seed) }
 
 test "each part of the lesson shows what its caption says, and the new domains last" {
   set_time_limit(10m)
@@ -81,9 +86,9 @@ test "the lesson runs only when it's asked for, and gives way to the person" wit
   tab = open_tab("/")
   tab.click("Show me")
   wait(1s)
-  expect tab.is_visible(Part.stroke_east.caption)
+  expect tab.is_visible(Part.fresh.caption)
   tab.click(role(:button, "Ice"))
-  expect not tab.is_visible(Part.stroke_east.caption) and tab.is_visible("Show me")
+  expect not tab.is_visible(Part.fresh.caption) and tab.is_visible("Show me")
 }
 
 fn open_slow_tab() -> BrowserTab {
@@ -128,11 +133,30 @@ fn watch_lesson(tab: BrowserTab) -> List<Int> {
   figures(tab, "put-in")
 }
 
+// The keys need no layout, so this test can stay in the simulated browser, which is quicker.
+fn ice_all_over(tab: BrowserTab) {
+  tab.click(role(:button, "Ice"))
+  tab.focus(css("canvas"))
+  tab.key_down("space")
+  for (arrow, times) in [
+    ("left", 20), ("up", 10), ("right", 40), ("down", 10), ("left", 40), ("down", 10),
+    ("right", 40),
+  ] {
+    for _ in 0..times {
+      tab.press(arrow)
+      wait(one_frame)
+    }
+  }
+
+  tab.key_up("space")
+}
+
 test "after iced steel, the lesson shows what it says, and does the same again" with test_tabs {
   set_time_limit(20m)
   tab = open_slow_tab()
   tab.click("Hard steel")
-  frost(tab, [10, 37, 64, 91, 118])
+  ice_all_over(tab)
+  expect figures(tab, "found")[0] < 900 * 10_240
   tab.type("Coil", "40")
   wait(1s)
   tab.click("Show me")
@@ -143,22 +167,31 @@ test "after iced steel, the lesson shows what it says, and does the same again" 
   expect tab.attribute(css(".plot .faded"), "points")?.words().list().size == 1
 
   closing = watch_lesson(tab)
+
+  // The loop is still on the plot, out to the coil's 26 on each side.
+  path = tab.attribute(css(".plot .faded"), "points") else ""
+  expect path.contains(" 228.2,") and path.contains(" 61.8,")
   wait(10s)
   expect_ready_to_stroke(tab)
 
   tab.click("Show me")
   expect figures(tab, "put-in") == opening
-  expect watch_lesson(tab) == closing
+  wait(90s)
+  expect tab.is_visible("Show me") and figures(tab, "put-in") == closing
 }
 
 // No time passes between these, so a tap may still be on its way to the slab as the lesson starts.
 type Deed = take_slab(Specimen) | use_tool(Tool, is_held: Bool) | swing(Coil) | start_lesson | pause
-type Deeds = List<Deed> where it.size <= 6
-type FrameRate = Int where 15 <= it <= 144
+
+fn every_deed() -> List<Deed> {
+  Specimen.all.map(wanted => Deed.take_slab(wanted))
+    + Tool.all.flat_map(tool => [Deed.use_tool(tool, true), :use_tool(tool, false)])
+    + [:swing(40), :swing(-40), :start_lesson, :pause]
+}
 
 fn carry_out(tab: BrowserTab, deed: Deed) {
   match deed {
-    :take_slab(specimen) => tab.click(specimen.label)
+    :take_slab(wanted) => tab.click(wanted.label)
     :use_tool(tool, is_held) => {
       tab.click(role(:button, tool.label))
       tab.focus(css("canvas"))
@@ -175,26 +208,59 @@ fn carry_out(tab: BrowserTab, deed: Deed) {
   }
 }
 
-// So what's tested of the lesson's own world, above, is true of the page.
-test "whatever came before it, the page plays the lesson step for step" (
-  deeds: Deeds,
-  frame_rate: FrameRate,
-) with test_tabs {
-  set_time_limit(10m)
-  tab = open_tab("/")
-  tab.set_frame_rate(frame_rate)
-  for deed in deeds { carry_out(tab, deed) }
-  carry_out(tab, :start_lesson)
-  wait(5s)
-
-  // The page is a few steps behind the clock, and its first stroke is under way.
-  var world = lesson_world(), recent = List<List<Int>>()
+// What the books find at each step of the lesson's fifth second, which is in its first stroke.
+fn rehearse_fifth_second() -> List<List<Int>> {
+  var world = lesson_world(), found = List<List<Int>>()
   while world.steps < 5 * 60 and cue_at(world.steps) is some(cue) {
     world.step(cue.controls)
-    if world.steps < 5 * 60 - 16 { continue }
+    if world.steps < 4 * 60 { continue }
     audit = world.slab.audit()
-    recent.push([audit.as_heat, audit.in_walls, audit.in_field, audit.total()])
+    expect audit.in_field != 0
+    found.push([audit.as_heat, audit.in_walls, audit.in_field, audit.total()])
   }
 
-  expect world.slab.ledger.by_field != 0 and recent.has(figures(tab, "found"))
+  found
+}
+
+// So what's tested of the lesson's own world is true of the page. Each try takes seconds, so one
+// seed draws them all. Every deed comes last once, after a few others.
+test "whatever came before it, the page plays the lesson step for step" with test_tabs {
+  set_time_limit(20m)
+  var rng = random.new(1)
+  (deeds, rehearsed) = (every_deed(), rehearse_fifth_second())
+  for last in deeds {
+    tab = open_tab("/")
+    tab.set_frame_rate(15 + rng.below(130))
+    for _ in 0..rng.below(6) { carry_out(tab, deeds[rng.below(deeds.size)]) }
+    carry_out(tab, last)
+    carry_out(tab, :start_lesson)
+
+    // The page is a few steps behind the clock.
+    wait(5s)
+    expect rehearsed.has(figures(tab, "found"))
+    tab.close()
+  }
+}
+
+test "a stopped lesson leaves its slab, and the cupboard's are still all different" with test_tabs {
+  set_time_limit(4m)
+  tab = open_slow_tab()
+  tab.click("Show me")
+  wait(5s)
+  expect tab.is_visible(Part.stroke_east.caption)
+  (opening, percent) = (figures(tab, "put-in")[0], percent_shown(tab))
+  tab.click("Stop")
+  wait(500ms)
+  books = figures(tab, "put-in")
+  expect books[0] == opening and books[1] > 0 and (percent_shown(tab) - percent).abs() <= 5
+  wait(2s)
+  expect figures(tab, "put-in") == books and tab.has_text(css(".plot p"), "% to the east")
+
+  var openings: List<Int> = [opening]
+  for _ in 0..2 {
+    tab.click("Lodestone")
+    openings.push(figures(tab, "put-in")[0])
+  }
+
+  expect Set.of(openings).size == 3
 }

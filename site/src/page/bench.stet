@@ -6,6 +6,7 @@ import ../draw/filings { Filing }
 import ../draw/maps { Afterimage }
 import ../draw/scene
 import ../history { History }
+import ../lesson
 import ../readings { Reading }
 import ../specimens { Specimen }
 import ../world { World, steps_per_second }
@@ -18,6 +19,8 @@ pub var specimen = Specimen.lodestone
 pub var reading: Reading? = none
 pub var path = History()
 var seed: u32 = 1
+var cupboard_seed: u32 = 1
+var slabs_taken = 0
 var screen: HTMLCanvasElement? = none
 var has_gpu: Bool? = none
 var scattered: gpu.Buffer<Filing>? = none
@@ -26,10 +29,21 @@ var scattered: gpu.Buffer<Filing>? = none
 var afterimage: Afterimage? = none
 
 pub fn fetch(wanted: Specimen) {
+  @cupboard_seed = @cupboard_seed +% 1
+  take_slab(wanted, @cupboard_seed)
+}
+
+pub fn start_lesson() {
+  take_slab(lesson.specimen, lesson.seed)
+  input.hand_to_lesson()
+}
+
+fn take_slab(wanted: Specimen, cut_from: u32) {
   input.set_coil(0)
   input.forget_unseen_presses()
   @specimen = wanted
-  @seed = @seed +% 1
+  @seed = cut_from
+  @slabs_taken += 1
 }
 
 // A browser may take its GPU away, as after a long sleep, and then have none for a while.
@@ -51,7 +65,7 @@ task find_gpu {
 // The slab isn't kept on the GPU, so it outlasts the loss of one.
 task play {
   run while @screen is some(canvas)
-  restart on @seed
+  restart on @slabs_taken
 
   var world = World(@specimen, @seed)
   @path = History()

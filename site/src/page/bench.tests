@@ -144,7 +144,7 @@ test "neither end of a fresh slab blazes after the lesson" {
   set_time_limit(15m)
   tab = open_small_bench()
   tab.click("Show me")
-  wait(52s)
+  wait(85s)
   expect becomes_true(5s, () => tab.is_visible("Show me"))
   look(tab)
   _ = expect_plain_slab(tab, :lodestone, [500ms])
@@ -184,6 +184,7 @@ test "a last-moment tap on one slab doesn't land on the next" {
 }
 
 // Frosted iron is pale all over, where bare iron is mostly dark ground. Flaws are gray in both.
+// A small bench won't do, since it blends that ground with the needles.
 fn is_frosted(tab: BrowserTab, at: Vec2) -> Bool {
   iron = colors_along(tab, at - 3, at + vec2(3, 2), 20).filter(color => hue_of(color) != :gray)
   iron.count(color => 90 < color.r < color.b) * 4 > iron.size * 3
@@ -231,7 +232,7 @@ test "a flame glows in the middle of an iced slab, whose corners stay frosted" {
 
 test "the lesson's first frame has none of the last slab's frost" {
   set_time_limit(15m)
-  tab = open_small_bench()
+  tab = open_bench()
   tab.click("Hard steel")
   frost(tab, [10, 37, 64, 91, 118])
   tab.type("Coil", "40")

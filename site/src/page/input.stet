@@ -132,7 +132,7 @@ pub fn set_coil(coil: Coil) {
   @coil = coil
 }
 
-pub fn start_lesson() {
+pub fn hand_to_lesson() {
   @holder = none
   @picked = :magnet
   @pointer = none
@@ -143,9 +143,10 @@ pub fn start_lesson() {
 pub fn stop_lesson() { @lesson_step = none }
 
 pub fn for_next_step() -> Controls {
+  controls = @unseen.pop_front() else @in_effect
   if @lesson_step is some(step) {
     @lesson_step = if @cue is none { none } else { step + 1 }
   }
 
-  @unseen.pop_front() else @in_effect
+  controls
 }

@@ -154,7 +154,7 @@ test "a lesson that's stopped in the middle of a stroke lets go" {
   set_time_limit(2m)
   tab = open_tab("/")
   tab.click("Show me")
-  wait(2s)
+  wait(5s)
   tab.click("Stop")
   expect_books_at_rest(tab)
   expect put_in(tab)[0] != "0"
@@ -172,7 +172,7 @@ test "a press that interrupts the lesson's stroke doesn't drag the magnet across
   set_time_limit(2m)
   tab = open_tab("/")
   tab.click("Show me")
-  wait(2s)
+  wait(5s)
   expect_press_in_corner_to_clear_field(tab)
 }
 
