@@ -6,13 +6,6 @@ A slab of 10,240 tiny magnets, written in Stet and drawn by WebGPU. Each points 
     stet prove   # proves the rules
     stet test    # runs the tests
 
-## Questions for the owner
-The spec settles none of these, so each says what the program does today.
-1. **Should a quick stroke be finished after it's let go?** The magnet has a top speed, and lifts wherever it has got to. A stroke across the slab in 0.3 seconds turns only the first half. Finishing it would move the books for up to a second after the release.
-2. **Should the plot show north and south?** It traces only east and west, so an upright stroke hardly moves it. Its caption names whichever heading leads most.
-3. **Should a slab be kept?** A reload discards it, and so does one click on a specimen, even the one that's marked. Nothing asks first.
-4. **Should heat move only one cell in a step?** Trades follow one another. Of a spike of 7,500 units, 80 go farther than the next cell along a row, and none beyond four cells. Trading all at once would stop that, and would change every run.
-
 ## What you can do
 - **Stroke it** with the bar magnet. The cells are left pointing the way that you went, and filings on the bench line up as the slab becomes a magnet.
 - **Swing the coil,** which puts one field across the whole slab, and watch the plot trace a hysteresis loop.
@@ -24,6 +17,12 @@ The spec settles none of these, so each says what the program does today.
 ## The rules
 A wall costs 100 units for each cell's length of it, or 120 between opposite headings, and nothing beside a flaw. A cell's energy is also lower when it points along the field. The cells of the outermost ring are set fast, and run along the edge.
 
+The owner has settled these:
+- The magnet keeps up with a stroke of 156 cells a second, which crosses the slab's length in 0.82 seconds. It falls behind a quicker one and lifts wherever it has got to, since a stroke isn't finished after it's let go.
+- The plot traces only east and west, which is the coil's line. The figure under it names whichever heading leads most.
+- A slab isn't kept. A reload, a specimen's button or "Show me" discards it, and nothing asks first.
+- Heat may cross several cells in a step.
+
 These are **proved** of the slab, in site/src/rules, for every call that returns. No other code can change a slab.
 - A wall and a cell in a field have the energies above.
 - Magnetic energy plus heat always equals what the slab began with, plus the whole units that the ledger has for changes of field, flaws, warming and cooling. Flipping and trading heat add nothing to the ledger, and no touch turns a cell.
@@ -31,7 +30,7 @@ These are **proved** of the slab, in site/src/rules, for every call that returns
 - A cell flips only if its own store covers the full cost, which is what the flip does to the whole slab's magnetic energy. Its store changes by just that much.
 - Two cells that share a side never flip at the same instant. A frame may show several instants.
 - A flip changes nothing about a cell but its heading and its heat. Flaws and the outermost ring never turn.
-- Heat spreads only by trades between cells that share a side. Each moves an eighth of their difference, rounded up or down, from the warmer to the cooler. So trading leaves no cell hotter than the hottest was, or colder than the coldest. Trades follow one another, so a little heat can cross several cells in one step.
+- Heat spreads only by trades between cells that share a side. Each moves an eighth of their difference, rounded up or down, from the warmer to the cooler. So trading leaves no cell hotter than the hottest was, or colder than the coldest. Trades follow one another within a step.
 
 These are **proved** of every step in world.stet, whatever controls it's given. The compiler checks that nothing else on the page calls a slab's four touches, which set its field and flaws and warm and cool it, that only a new world makes a slab, and that only the function which takes the lesson's slab starts the lesson.
 - Left alone, the slab keeps its total, wherever a tool hovers and however strong a steady coil is.
@@ -52,7 +51,7 @@ The proofs stop there. They don't say that the page passes on what the person re
 - Ice never makes iron that's at room heat glow. Generated icings try the shaders' formulas on the CPU, and one is checked in the picture.
 - The lesson shows what each caption says, and plays the same whatever was on the bench before it. The figure under the plot is at least 60% while the slab is "still a magnet", and under 25% when the flame lifts. At the end, and ten seconds later, it's under 40%, three headings or more each have a tenth of the cells that can flip, and the mean heat is within 150 units of room heat.
 - Domains, needles, walls, flaws, filings and tools are drawn where they are, at a sample of places. `slow/plant_faults.py` shows that these tests and the pointer's can fail, by planting 28 faults in turn. It takes three minutes, so run it by hand when you change them.
-- The figures on the page, and the plot.
+- The figures on the page, the plot, and the fastest stroke.
 
 Any index or sum that the compiler can't prove safe is **checked at run time**, where a failure is a panic and not a wrong figure. Nothing checks the picture's decoration, such as its shadows and the pulses on the coils, and the tests draw only on a software GPU.
 

@@ -63,6 +63,11 @@ test "the picture comes back after the GPU is lost" {
   expect colors_along(tab, vec2(10, 2), vec2(120, 2), 10).any(color => hue_of(color) == :green)
 }
 
+test "the magnet's hint says to drag slowly" {
+  tab = open_tab("/")
+  expect tab.has_text(css("footer p"), "Drag slowly")
+}
+
 test "without a GPU, the page says what it needs" {
   tab = open_tab("/")
   expect tab.is_visible("This page needs WebGPU.")

@@ -85,6 +85,25 @@ test "a stroke leaves cells pointing the way that it went, and no field behind" 
   expect world.slab.cells.all(cell => cell.field == Field {})
 }
 
+// Strokes a westward slab from edge to edge, lets go, and says whether the far end has turned.
+fn is_stroked_to_the_end(cells_per_second: F32) -> Bool {
+  var world = World(:lodestone, 1), x: F32 = 0
+  world.run(120, Controls { coil: -40 })
+  while x < 128 {
+    world.step(Controls { pointer: vec2(x, 40), is_pressed: true })
+    x += cells_per_second / 60
+  }
+
+  world.run(5)
+  sites_within(vec2(120, 40), 3)
+    .map(site => world.slab.cells[site])
+    .all(cell => cell.heading == :east or cell.matter == :flaw)
+}
+
+test "the magnet keeps up with 156 cells a second, and doesn't finish a quicker stroke" {
+  expect is_stroked_to_the_end(156) and not is_stroked_to_the_end(170)
+}
+
 test "stroking against a domain takes work, and leaves a warm streak" {
   var world = World(:lodestone, 1)
   world.run(120, Controls { coil: -40 })

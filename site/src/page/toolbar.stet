@@ -23,7 +23,7 @@ table icon_for(tool: Tool) -> Drawing {
 }
 
 pub table hint_for(tool: Tool) -> Str {
-  :magnet => "Drag across the slab. Its tiny magnets turn the way you stroke, and give off heat."
+  :magnet => "Drag slowly across the slab. Its tiny magnets turn the way you stroke, and give off heat."
   :flaws  => "Hold to sprinkle flaws. A wall costs nothing inside one, so it snags there."
   :mend   => "Rub out the flaws that hold a wall, and watch it jump."
   :flame  => "Hold to add heat. Iron that's hot enough forgets which way it pointed."
