@@ -8,7 +8,7 @@ import ./rules/lattice { site_count }
 import ./rules/slab { Ledger, Slab }
 import ./world { World }
 
-// The figure under the plot, from 0 to 1.
+// The figure under the plot, from 0 to 1. The page rounds it, so its limits here are a point lower.
 fn figure_of(reading: Reading) -> F64 {
   max(reading.response.magnetization.abs(), reading.response.southward.abs())
 }

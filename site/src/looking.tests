@@ -1,7 +1,6 @@
-// Helpers for tests that work the bench and look at it.
-import shading { Vec2, vec2 }
-import test_tabs { BrowserTab, TestColor, css, open_blank_tab, role, wait }
-import ./controls { Tool }
+// Helpers for tests that look at the picture and the books.
+import shading { Vec2 }
+import test_tabs { BrowserTab, TestColor, css, open_blank_tab, wait }
 import ./plane
 import ./rules/cell { Heading }
 
@@ -52,23 +51,6 @@ pub fn stroke(tab: BrowserTab, from: Vec2, to: Vec2) {
     wait(67ms)
     point_at(tab, from.mix(to, F32(k) / 15))
   }
-}
-
-pub fn hold(tab: BrowserTab, tool: Tool, at: Vec2, time: Duration) {
-  tab.click(role(:button, tool.label))
-  point_at(tab, at)
-  tab.pointer_down()
-  wait(time)
-  tab.pointer_up()
-}
-
-// Frosts the slab from its left edge to about 17 cells beyond the last of these columns.
-pub fn frost(tab: BrowserTab, columns: [F32]) {
-  for x in columns {
-    for y in [F32(10), 40, 70] { hold(tab, :ice, vec2(x, y), 1500ms) }
-  }
-
-  tab.hover(css("h1"))
 }
 
 pub type Hue = white | gray | ember | green | sky | blue | purple

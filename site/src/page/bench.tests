@@ -2,7 +2,7 @@ import random { Rng }
 import shading { Vec2, vec2 }
 import test_tabs { BrowserTab, TestColor, becomes_true, css, role, wait }
 import ../controls { Tool }
-import ../looking { Hue, colors_along, frost, hold, hue_at, hue_of, look, open_bench, point_at }
+import ../looking { Hue, colors_along, hue_at, hue_of, look, open_bench, point_at }
 import ../plane { slab_size }
 
 with test_tabs
@@ -15,6 +15,14 @@ fn open_small_bench() -> BrowserTab {
   tab = open_bench()
   tab.resize(320, 1400)
   tab
+}
+
+fn hold(tab: BrowserTab, tool: Tool, at: Vec2, time: Duration) {
+  tab.click(role(:button, tool.label))
+  point_at(tab, at)
+  tab.pointer_down()
+  wait(time)
+  tab.pointer_up()
 }
 
 fn tap(tab: BrowserTab, tool: Tool, at: Vec2) { hold(tab, tool, at, 0ms) }
@@ -181,6 +189,15 @@ test "a last-moment tap on one slab doesn't land on the next" {
   tap(tab, :flame, middle)
   _ = expect_plain_slab(tab, :lodestone, [200ms])
   expect tab.texts(css("#put-in dd"))[1..5] == ["0", "0", "0", "0"]
+}
+
+// Frosts the slab from its left edge to about 17 cells beyond the last of these columns.
+fn frost(tab: BrowserTab, columns: [F32]) {
+  for x in columns {
+    for y in [F32(10), 40, 70] { hold(tab, :ice, vec2(x, y), 1500ms) }
+  }
+
+  tab.hover(css("h1"))
 }
 
 // Frosted iron is pale all over, where bare iron is mostly dark ground. Flaws are gray in both.
