@@ -50,7 +50,7 @@ The proofs stop there. They don't say that the page passes on what the person re
 - Heat that a slab really gains, from a stroke, a jumping wall or the flame, glows.
 - Ice never makes iron that's at room heat glow. Generated icings try the shaders' formulas on the CPU, and one is checked in the picture.
 - The lesson shows what each caption says, and plays the same whatever was on the bench before it. The figure under the plot is at least 60% while the slab is "still a magnet", and under 25% when the flame lifts. At the end, and ten seconds later, it's under 40%, three headings or more each have a tenth of the cells that can flip, and the mean heat is within 150 units of room heat.
-- Domains, needles, walls, flaws, filings and tools are drawn where they are, at a sample of places. `slow/plant_faults.py` shows that these tests and the pointer's can fail, by planting 28 faults in turn. It takes three minutes, so run it by hand when you change them.
+- Domains, needles, walls, flaws, filings and tools are drawn where they are, at a sample of places. `slow/plant_faults.py` shows that these tests and the pointer's can fail, by planting 28 faults in turn. It takes about five minutes, so run it by hand when you change them.
 - The figures on the page, the plot, and the fastest stroke.
 
 Any index or sum that the compiler can't prove safe is **checked at run time**, where a failure is a panic and not a wrong figure. Nothing checks the picture's decoration, such as its shadows and the pulses on the coils, and the tests draw only on a software GPU.
