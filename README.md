@@ -9,6 +9,7 @@ A slab of 10,240 tiny magnets, written in Stet and drawn by WebGPU. Each points 
 ## What you can do
 - **Stroke it** with the bar magnet. The cells are left pointing the way that you went, and filings on the bench line up as the slab becomes a magnet.
 - **Swing the coil,** which puts one field across the whole slab, and watch the plot trace a hysteresis loop.
+- **Press "Measure"** to have the coil swung for you, and set one slab's loop and figures beside another's.
 - **Sprinkle flaws** or mend them, and add or remove heat with the **flame** and the **ice**. The number keys pick a tool.
 - **Use the keyboard.** Tab to the slab, move the tool with the arrows, and hold Space to press it.
 - **Press "Show me"** for an 85-second lesson, which works the same tools and goes in the same books. It first takes a fresh lodestone, the same one every time, so a teacher can rehearse. Stopping it leaves its slab on the bench.
@@ -23,6 +24,25 @@ The owner has settled these:
 - A slab isn't kept. A reload, a specimen's button or "Show me" discards it, and nothing asks first.
 - Heat may cross several cells in a step.
 
+### Measuring
+A sweep holds the coil at 40 for three seconds, takes it by ones down to -40 and back, and turns it off. Each of those 160 settings lasts a fifth of a second at "Slow", or a twentieth at "Quick", in the world's time. A reading ends the hold and each setting. It's the cells that point east less those that point west, as a share of those that can flip, or 0 if none can.
+
+A finished sweep adds a row to the table, and its loop to the plot in the row's color.
+- **Flaws** are a share of the cells inside the outermost ring, and **mean heat** is over all the cells. Both are as the loop began, after the hold.
+- **Remanence** is half of the reading at coil 0 going down less that going up.
+- **Coercive field** is half of the upward crossing less the downward one. The downward crossing is the first setting going down at which the reading passes from above zero to zero or below, and the upward one is its mirror. If either is missing, both figures say "didn't reverse". Neither is ever below 0.
+- **Work** and **heat gained** are what the books' Magnets and Heat gained over the loop, without the hold or the turning off.
+- The coercive field has one decimal. The other figures are whole, with halves rounded up.
+- The table keeps six rows, and a seventh pushes out the oldest. A number is never reused. Rows outlast fresh slabs and the lesson, which hides their loops while it runs, but not a reload.
+
+"Stop measuring", pressing a tool on the bench, the slider, "Coil off", a fresh slab and "Show me" each end a sweep at once, with no row, and the page says so. The coil is then off, unless the slider has just set it. Hovering, picking a tool and removing a row don't end it, and its speed can't be changed. "Measure" stops the lesson, keeping its slab, and lets go of any held tool.
+
+These must always hold:
+- A row tells of one whole loop on one slab, which nothing but the sweep touched, and never changes afterward.
+- Its work is exactly what the books gained, and exactly its loop's area, counted in cells.
+- Measuring changes the slab only by the coil that a person has.
+
+### What's proved, and what's tested
 These are **proved** of the slab, in site/src/rules, for every call that returns. No other code can change a slab.
 - A wall and a cell in a field have the energies above.
 - Magnetic energy plus heat always equals what the slab began with, plus the whole units that the ledger has for changes of field, flaws, warming and cooling. Flipping and trading heat add nothing to the ledger, and no touch turns a cell.
