@@ -36,7 +36,9 @@ aside { display: flex; flex-direction: column; gap: 18px; padding: 20px; overflo
 .plot svg { width: 100%; border-radius: 8px; background: #0b0d12; }
 .plot .grid { stroke: #181c25; }
 .plot .axes { stroke: #3a4150; }
-.plot text { font-size: 10px; fill: var(--faint); }
+.plot text { font-size: 11px; fill: var(--faint); }
+.plot .across { text-anchor: middle; }
+.plot .up { text-anchor: end; dominant-baseline: central; }
 .plot polyline { fill: none; stroke: var(--ember); stroke-width: 1.8; stroke-linejoin: round; }
 .plot .faded { opacity: 0.4; }
 .plot circle { fill: white; filter: drop-shadow(0 0 4px var(--ember)); }
@@ -51,6 +53,7 @@ aside { display: flex; flex-direction: column; gap: 18px; padding: 20px; overflo
 .books dd { margin: 0; }
 .books .total { margin-top: auto; padding-top: 2px; border-top: 1px solid #454c5c; font-weight: 600; }
 .books p { grid-column: 1 / -1; margin: 0; text-align: center; color: #6fd6b4; }
+.books #mean-heat { margin-top: -4px; color: var(--ember); }
 
 .about { margin: auto 0 0; font-size: 12px; color: var(--faint); }
 

@@ -41,7 +41,7 @@ view Page() {
     <aside>
       if bench.reading is some(reading) {
         <Plot points={bench.path.points} now={reading.response}/>
-        <Books ledger={reading.ledger} audit={reading.audit}/>
+        <Books ledger={reading.ledger} audit={reading.audit} mean_heat={reading.mean_heat()}/>
       }
       <Cupboard/>
       <div class="row">

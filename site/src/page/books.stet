@@ -1,7 +1,7 @@
 // The energy's two sides: where it came from, and where a count of every cell finds it now.
 import ../rules/slab { Audit, Ledger }
 
-pub view Books(ledger: Ledger, audit: Audit) {
+pub view Books(ledger: Ledger, audit: Audit, mean_heat: Int) {
   <section class="books">
     <div>
       <h2>"Energy put in"</h2>
@@ -24,6 +24,7 @@ pub view Books(ledger: Ledger, audit: Audit) {
       </dl>
     </div>
     <p>"{(ledger.balance() - audit.total()).with_commas()} units unaccounted for"</p>
+    <p id="mean-heat">"Mean heat: {mean_heat.with_commas()} units a cell"</p>
   </section>
 }
 

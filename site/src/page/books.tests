@@ -35,3 +35,15 @@ test "each figure has its own label" {
   expect tab.texts(css("#put-in dt")) == ["At first", "Magnets", "Flaws", "Flame", "Ice", "Total"]
   expect tab.texts(css("#found dt")) == ["Heat", "In walls", "In field", "Total"]
 }
+
+test "the mean heat is the books' heat, shared among the cells" {
+  set_time_limit(2m)
+  tab = open_tab("/")
+  expect tab.texts(css("#mean-heat")) == ["Mean heat: 1,500 units a cell"]
+  tab.click(test_tabs.role(:button, "Flame"))
+  tab.press_in(css("canvas"), "space")
+  wait(200ms)
+  mean = (figures(tab, "found")[0] + 5120) / 10_240
+  expect mean > 1505
+  expect tab.texts(css("#mean-heat")) == ["Mean heat: {mean.with_commas()} units a cell"]
+}

@@ -6,12 +6,14 @@ import ./input
 // The newest part of the path is drawn brighter.
 const fresh_points = 140
 
-fn x_of(point: Response) -> F64 { 145.0 + point.field * 3.2 }
+fn x_of(field: F64) -> F64 { 145.0 + field * 3.2 }
 
-fn y_of(point: Response) -> F64 { 110.0 - point.magnetization * 90.0 }
+fn y_of(magnetization: F64) -> F64 { 110.0 - magnetization * 90.0 }
 
 fn path_through(points: [Response]) -> Text {
-  points.map(point => "{x_of(point).to_fixed(1)},{y_of(point).to_fixed(1)}").join(" ")
+  points
+    .map(point => "{x_of(point.field).to_fixed(1)},{y_of(point.magnetization).to_fixed(1)}")
+    .join(" ")
 }
 
 // The plot shows only east and west, but a stroke can magnetize the slab any way.
@@ -31,7 +33,7 @@ fn describe(now: Response) -> Text {
 pub view Plot(points: List<Response>, now: Response) {
   <section class="plot">
     <h2>"What the slab remembers"</h2>
-    <svg viewBox="0 0 290 220" role="img" aria-label="A plot of magnetization against field">
+    <svg viewBox="-40 0 330 238" role="img" aria-label="A plot of magnetization against field">
       <path
         class="grid"
         d="M0 20H290M0 65H290M0 155H290M0 200H290M17 0V220M81 0V220M209 0V220M273 0V220"
@@ -41,9 +43,15 @@ pub view Plot(points: List<Response>, now: Response) {
       <text x="151" y="214">"all cells west"</text>
       <text x="5" y="104">"field west"</text>
       <text x="285" y="123" text-anchor="end">"field east"</text>
+      for field in [-40, -20, 0, 20, 40] {
+        <text class="across" x={x_of(F64(field))} y="232">"{field}"</text>
+      }
+      for percent in [100, 50, 0, -50, -100] {
+        <text class="up" x="-4" y={y_of(F64(percent) / 100.0)}>"{percent}%"</text>
+      }
       <polyline class="faded" points={path_through(points)}/>
       <polyline points={path_through(points[max(points.size - fresh_points, 0)..])}/>
-      <circle cx={x_of(now)} cy={y_of(now)} r="3.5"/>
+      <circle cx={x_of(now.field)} cy={y_of(now.magnetization)} r="3.5"/>
     </svg>
     <p>{describe(now)}</p>
     <label>

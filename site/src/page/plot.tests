@@ -32,6 +32,19 @@ fn dot(tab: BrowserTab, coordinate: Str) -> F64 {
   tab.attribute(css(".plot circle"), coordinate)?.to_float() else panic("the plot has no dot")
 }
 
+test "both axes are numbered, on the grid's lines" with test_tabs {
+  tab = open_tab("/")
+  expect tab.texts(css(".plot .across")) == ["-40", "-20", "0", "20", "40"]
+  expect tab.texts(css(".plot .up")) == ["100%", "50%", "0%", "-50%", "-100%"]
+  for (label, x) in [("-40", 17.0), ("0", 145.0), ("20", 209.0)] {
+    expect tab.attribute(css(".plot .across", text: label), "x")?.to_float() == x
+  }
+
+  for (label, y) in [("100%", 20.0), ("0%", 110.0), ("-50%", 155.0)] {
+    expect tab.attribute(css(".plot .up", text: label), "y")?.to_float() == y
+  }
+}
+
 test "with the coil off again, the slab remembers which way it last pulled" with test_tabs {
   set_time_limit(2m)
   tab = open_tab("/")
