@@ -1,0 +1,56 @@
+// A measured loop, and the figures that are read from it. It's kept in whole cells, so they're
+// exact.
+import ./controls { Coil, strongest_coil }
+import ./readings { Response, rounded }
+
+// Setting 0 is the hold. From there the coil goes down by ones until the turn, and then back up.
+const turn = 2 * strongest_coil
+pub const last_setting = 2 * turn
+pub type Setting = Int where 0 <= it <= last_setting
+
+pub fn is_going_down(setting: Setting) -> Bool { setting <= turn }
+
+pub fn coil_at(setting: Setting) -> Coil {
+  claim result == if setting <= 80 { 40 - setting } else { setting - 120 }
+
+  (setting - turn).abs() - strongest_coil
+}
+
+// `iron` is how many cells can flip. A lead is how many more of them pointed east than west, as one
+// setting ended.
+pub data Loop { iron: Size, leads: List<Int> } where leads.size == last_setting + 1
+
+pub fn Loop.points(self) -> List<Response> {
+  List.filled_by(@leads.size, setting => Response {
+    field: F64(coil_at(setting)),
+    magnetization: if @iron == 0 { 0.0 } else { F64(@leads[setting]) / F64(@iron) },
+  })
+}
+
+pub type Tenths = Decimal(1)
+
+// The remanence is a percentage.
+pub data Reversal { remanence: Int, coercive_field: Tenths }
+
+// This is none if the slab didn't reverse, on either way.
+pub fn Loop.reversal(self) -> Reversal? {
+  claim if result is some(figures) { figures.remanence >= 0 and figures.coercive_field >= 0 }
+
+  if @iron == 0 { return none }
+  downward = try @crossing(from: 0, side: 1)
+  upward = try @crossing(from: turn, side: -1)
+  gap = @leads[strongest_coil] - @leads[turn + strongest_coil]
+  Reversal {
+    remanence: max(rounded(gap * 100, 2 * @iron), 0),
+    coercive_field: Tenths.units(max(upward - downward, 0) * 5),
+  }
+}
+
+// The coil where the lead first leaves one side of zero, in the half of the loop after `from`.
+fn Loop.crossing(self, from: Setting, side: Int) -> Int? {
+  for setting in from + 1..=from + turn {
+    if @leads[setting - 1] * side > 0 and @leads[setting] * side <= 0 { return coil_at(setting) }
+  }
+
+  none
+}
