@@ -29,7 +29,7 @@ canvas:not(:focus-visible) + #bench-keys { display: none; }
 .warm svg { color: #ff7a3c; }
 .flaw svg { color: #55565e; }
 
-aside { display: flex; flex-direction: column; gap: 18px; padding: 20px; overflow-y: auto; background: #13161e; border-left: 1px solid var(--rule); font-variant-numeric: tabular-nums; }
+aside { display: flex; flex-direction: column; gap: 12px; padding: 14px 20px; overflow-y: auto; background: #13161e; border-left: 1px solid var(--rule); font-variant-numeric: tabular-nums; }
 
 .plot { display: grid; grid-template-columns: 1fr auto; gap: 4px 10px; align-items: end; }
 .plot > :is(h2, svg, p) { grid-column: 1 / -1; }
@@ -45,6 +45,12 @@ aside { display: flex; flex-direction: column; gap: 18px; padding: 20px; overflo
 .plot p { margin: 0 0 6px; text-align: center; color: var(--ember); }
 .plot label { gap: 4px; font-size: 12px; font-weight: 400; color: var(--faint); }
 .plot label span { width: 0; white-space: nowrap; }
+
+.sweeper { display: flex; flex-wrap: wrap; gap: 4px 10px; align-items: center; justify-content: space-between; }
+.sweeper button { min-width: 150px; }
+.sweeper fieldset { display: flex; flex-direction: row; gap: 12px; margin: 0; padding: 0; border: 0; }
+.sweeper p { width: 100%; margin: 0; font-size: 12px; color: var(--faint); }
+.sweeper .stopped { color: var(--ember); }
 
 .books { display: grid; grid-template-columns: 1fr 1fr; gap: 6px 16px; font-size: 12px; }
 .books > div, .books dl { display: flex; flex: 1; flex-direction: column; gap: 0; margin: 0; }

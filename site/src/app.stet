@@ -3,7 +3,9 @@ import icons { Icon }
 import ./page/bench { Bench }
 import ./page/books { Books }
 import ./page/input
+import ./page/measuring
 import ./page/plot { Plot }
+import ./page/sweeper { Sweeper }
 import ./page/toolbar { Toolbar }
 import ./rules/cell { Heading }
 import ./rules/slab { Slab }
@@ -22,7 +24,9 @@ claim never uses Slab.new except [World.new]
 // The lesson's words are true only of its own slab.
 claim never uses input.hand_to_lesson except [bench.start_lesson]
 
-live hint = if bench.reading?.is_overheated() == true and input.in_effect.tool != :ice {
+live hint = if measuring.setting is some(setting) {
+  sweeper.caption_for(setting)
+} else if bench.reading?.is_overheated() == true and input.in_effect.tool != :ice {
   "The slab is too hot to remember much. Cool it with the ice, or take a fresh one."
 } else {
   toolbar.hint_for(input.in_effect.tool)
@@ -41,6 +45,7 @@ view Page() {
     <aside>
       if bench.reading is some(reading) {
         <Plot points={bench.path.points} now={reading.response}/>
+        <Sweeper/>
         <Books ledger={reading.ledger} audit={reading.audit} mean_heat={reading.mean_heat()}/>
       }
       <Cupboard/>

@@ -9,8 +9,10 @@ import ../history { History }
 import ../lesson
 import ../readings { Reading }
 import ../specimens { Specimen }
+import ../sweep { Rig }
 import ../world { World, steps_per_second }
 import ./input
+import ./measuring
 
 const step_seconds = 1.0 / F64(steps_per_second)
 const steps_per_reading = 4
@@ -67,10 +69,10 @@ task play {
   run while @screen is some(canvas)
   restart on @slabs_taken
 
-  var world = World(@specimen, @seed)
+  var rig = Rig(@specimen, @seed)
   @path = History()
   @afterimage = none
-  take_reading(world)
+  take_reading(rig.world)
   var last_frame = await Window.next_frame(), unspent = step_seconds / 4.0
   loop {
     now = await Window.next_frame()
@@ -80,17 +82,26 @@ task play {
     // Steps are all the same length. A hidden tab gets no frames, so the gap is limited.
     unspent = min(unspent + seconds, 4.25 * step_seconds)
     while unspent >= step_seconds {
-      world.step(input.for_next_step())
-      if world.steps % steps_per_reading == 0 { take_reading(world) }
+      step(edit rig)
+      if rig.world.steps % steps_per_reading == 0 { take_reading(rig.world) }
       unspent -= step_seconds
     }
 
     if @scattered is some(scattered) {
       graphics.resize_to_display(canvas)
       var kept = @afterimage else Afterimage()
-      scene.draw(canvas, world, edit kept, scattered, F32(seconds))
+      scene.draw(canvas, rig.world, edit kept, scattered, F32(seconds))
       @afterimage = kept
     }
+  }
+}
+
+// A tap that came just before "Measure" reaches the slab first. Any later one ends the sweep.
+fn step(edit rig: Rig) {
+  if measuring.is_sweeping and not input.has_unseen_presses() {
+    measuring.step(edit rig, input.in_effect)
+  } else {
+    rig.step_by_hand(input.for_next_step())
   }
 }
 

@@ -2,8 +2,10 @@
 import browser
 import shading { Vec2, vec2 }
 import ../controls { Coil, Controls, Tool }
+import ../hysteresis { coil_at }
 import ../lesson
 import ../plane { slab_size }
+import ./measuring
 
 // There's one tool, so whatever presses first has it, and the rest are ignored until it lets go.
 type Holder = mouse | pen(Int) | finger(Int) | space_bar
@@ -23,7 +25,10 @@ live held = Controls {
 // While the lesson runs it has the controls, until the person touches one.
 var lesson_step: Int? = none
 pub live cue = if @lesson_step is some(step) { lesson.cue_at(step) } else { none }
-pub live in_effect = @cue?.controls else @held
+
+// A sweep has only the coil. The person's own is off meanwhile, so that's how the sweep leaves it.
+pub live in_effect = @cue?.controls
+  else Controls { ..@held, coil: measuring.setting.map(setting => coil_at(setting)) else @coil }
 
 // A tap can begin and end between two steps, so it's kept until one has seen it.
 var unseen = Deque<Controls>()
@@ -49,6 +54,7 @@ pub fn hear_press(event: PointerEvent) {
 // The world is first shown a step with nothing pressed, or it might take this press for the last.
 fn press(source: Holder) {
   stop_lesson()
+  measuring.stop()
   @holder = source
   @unseen.push_back(Controls { ..@held, is_pressed: false })
   @unseen.push_back(@held)
@@ -120,6 +126,8 @@ task release_on_leaving {
   }
 }
 
+pub fn has_unseen_presses() -> Bool { not @unseen.is_empty() }
+
 pub fn forget_unseen_presses() { @unseen.clear() }
 
 pub fn pick_up(tool: Tool) {
@@ -129,6 +137,7 @@ pub fn pick_up(tool: Tool) {
 
 pub fn set_coil(coil: Coil) {
   stop_lesson()
+  measuring.stop()
   @coil = coil
 }
 
@@ -138,6 +147,12 @@ pub fn hand_to_lesson() {
   @pointer = none
   @coil = 0
   @lesson_step = 0
+}
+
+pub fn hand_to_sweep() {
+  @holder = none
+  set_coil(0)
+  measuring.start()
 }
 
 pub fn stop_lesson() { @lesson_step = none }

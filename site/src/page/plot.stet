@@ -2,6 +2,7 @@
 import ../controls { strongest_coil }
 import ../readings { Response }
 import ./input
+import ./measuring
 
 // The newest part of the path is drawn brighter.
 const fresh_points = 140
@@ -65,7 +66,12 @@ pub view Plot(points: List<Response>, now: Response) {
         on.input={input.set_coil(value)}
       />
     </label>
-    <button class="small" disabled={input.in_effect.coil == 0} on.click={input.set_coil(0)}>
+    // It has to be able to end a sweep that's passing through 0.
+    <button
+      class="small"
+      disabled={input.in_effect.coil == 0 and not measuring.is_sweeping}
+      on.click={input.set_coil(0)}
+    >
       "Coil off"
     </button>
   </section>

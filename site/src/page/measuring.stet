@@ -1,0 +1,39 @@
+// What the page knows of the sweep, and the results that it keeps.
+import ../controls { Controls }
+import ../hysteresis { Setting }
+import ../results { Results }
+import ../sweep { Rig, Speed }
+
+// A sweep is `starting` until the world takes its first step.
+pub type Status = unused | starting | at(Setting) | stopped | finished
+
+pub var status = Status.unused
+pub var speed = Speed.slow
+pub var kept = Results()
+
+pub live setting: Setting? = match @status {
+  :starting => 0
+  :at(reached) => reached
+  :unused | :stopped | :finished => none
+}
+
+pub live is_sweeping = @setting is not none
+
+pub fn set_speed(speed: Speed) { @speed = speed }
+
+pub fn start() { @status = :starting }
+
+pub fn stop() {
+  if @is_sweeping { @status = :stopped }
+}
+
+pub fn step(edit rig: Rig, hand: Controls) {
+  if @status == :starting { rig.start_sweep(@speed) }
+  match rig.step_sweep(hand) {
+    :at(reached) => @status = :at(reached)
+    :finished(found) => {
+      @kept.add(found)
+      @status = :finished
+    }
+  }
+}

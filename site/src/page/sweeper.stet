@@ -1,0 +1,53 @@
+// The sweep's controls, and what the page says of it.
+import icons { Icon }
+import ../hysteresis { Setting, is_going_down }
+import ../sweep { Speed }
+import ./input
+import ./measuring
+
+pub fn caption_for(setting: Setting) -> Str {
+  if setting == 0 {
+    return "Measuring. First the coil holds at 40, to pull the cells east."
+  }
+
+  if is_going_down(setting) {
+    return "Measuring. The coil steps down to -40, to pull them west."
+  }
+
+  "Measuring. The coil steps back up to 40, to close the loop."
+}
+
+// This has its own line, since the caption may have gone to the lesson that ended the sweep.
+live outcome = match measuring.status {
+  :unused => "Measure swings the coil for you, and keeps the loop."
+  :starting | :at(_) => "Touching the slab or the coil will end the sweep."
+  :stopped => "The sweep was stopped, and nothing was kept."
+  :finished => "The sweep finished, as row {measuring.kept.last_number}."
+}
+
+pub view Sweeper() {
+  <section class="sweeper">
+    <button on.click={if measuring.is_sweeping { measuring.stop() } else { input.hand_to_sweep() }}>
+      if measuring.is_sweeping {
+        <Icon name={icons.square}/>"Stop measuring"
+      } else {
+        <Icon name={icons.ruler}/>"Measure"
+      }
+    </button>
+    <fieldset aria-label="Speed">
+      for speed in Speed.all {
+        <label>
+          <input
+            type="radio"
+            name="speed"
+            checked={speed == measuring.speed}
+            disabled={measuring.is_sweeping}
+            on.change={measuring.set_speed(speed)}
+          />
+          {speed.label}
+        </label>
+      }
+    </fieldset>
+    <p role="status" class.stopped={measuring.status == :stopped}>{@outcome}</p>
+  </section>
+}
