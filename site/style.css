@@ -3,7 +3,7 @@
 
 :root { --font-size: 14px; --rule: #262b36; --faint: #99a2b3; --ember: #ffab4a; }
 body { margin: 0; background: #0d0f16; }
-main { display: grid; grid-template-columns: minmax(0, 1fr) 330px; height: 100dvh; }
+main { display: grid; grid-template: minmax(min(440px, 100dvh), 1fr) auto / minmax(0, 1fr) 330px; height: 100dvh; overflow-y: auto; }
 h1 { margin: 0; font: 400 1.6rem/1.2 "Iowan Old Style", Palatino, Georgia, serif; }
 h2 { margin: 0 0 6px; font-size: 11px; font-weight: 600; letter-spacing: 0.08em; text-transform: uppercase; color: var(--faint); }
 
@@ -29,7 +29,7 @@ canvas:not(:focus-visible) + #bench-keys { display: none; }
 .warm svg { color: #ff7a3c; }
 .flaw svg { color: #55565e; }
 
-aside { display: flex; flex-direction: column; gap: 12px; padding: 14px 20px; overflow-y: auto; background: #13161e; border-left: 1px solid var(--rule); font-variant-numeric: tabular-nums; }
+aside { grid-area: 1 / 2 / 3; display: flex; flex-direction: column; gap: 12px; padding: 14px 20px; overflow-y: auto; background: #13161e; border-left: 1px solid var(--rule); font-variant-numeric: tabular-nums; }
 
 .plot { display: grid; grid-template-columns: 1fr auto; gap: 4px 10px; align-items: end; }
 .plot > :is(h2, svg, p) { grid-column: 1 / -1; }
@@ -40,6 +40,9 @@ aside { display: flex; flex-direction: column; gap: 12px; padding: 14px 20px; ov
 .plot .across { text-anchor: middle; }
 .plot .up { text-anchor: end; dominant-baseline: central; }
 .plot polyline { fill: none; stroke: var(--ember); stroke-width: 1.8; stroke-linejoin: round; }
+/* A loop's color has to show on both sides of the live trace, which has just gone the same way. */
+.plot .measured { stroke-width: 3.2; }
+.plot .measured ~ polyline:not(.measured) { stroke-width: 1; }
 .plot .faded { opacity: 0.4; }
 .plot circle { fill: white; filter: drop-shadow(0 0 4px var(--ember)); }
 .plot p { margin: 0 0 6px; text-align: center; color: var(--ember); }
@@ -61,7 +64,24 @@ aside { display: flex; flex-direction: column; gap: 12px; padding: 14px 20px; ov
 .books p { grid-column: 1 / -1; margin: 0; text-align: center; color: #6fd6b4; }
 .books #mean-heat { margin-top: -4px; color: var(--ember); }
 
+.comparison { display: grid; grid-template-columns: minmax(0, 1fr); background: #0d0f16; gap: 6px; padding: 4px 22px 10px; border-top: 1px solid var(--rule); font-size: 12px; font-variant-numeric: tabular-nums; }
+.ink { padding-left: 8px; border-left: 22px solid; }
+.meanings { color: var(--faint); }
+.meanings p { margin: 0; }
+.meanings b { font-weight: 600; color: #c9cfdb; }
+
 .about { margin: auto 0 0; font-size: 12px; color: var(--faint); }
+
+/* In a narrower window the rows are cards, which need their padding for their labels. */
+@media (width > 48rem) {
+  .comparison :is(th, td) { height: 24px; padding: 0 8px; font-size: 12px; }
+  .comparison button { width: 24px; height: 24px; min-height: 0; padding: 0; }
+}
+
+@media (max-width: 1080px) {
+  aside { grid-row: 1; }
+  .comparison { grid-column: 1 / -1; }
+}
 
 @media (max-width: 820px) {
   main { display: block; height: auto; }

@@ -2,6 +2,7 @@
 import icons { Icon }
 import ./page/bench { Bench }
 import ./page/books { Books }
+import ./page/comparison { Comparison }
 import ./page/input
 import ./page/measuring
 import ./page/plot { Plot }
@@ -32,6 +33,9 @@ live hint = if measuring.setting is some(setting) {
   toolbar.hint_for(input.in_effect.tool)
 }
 
+// The lesson opens with an empty plot, and its captions are about its own trace.
+live plotted = if input.cue is none { measuring.kept.rows } else { [] }
+
 view Page() {
   <main class="dark" on.keydown={toolbar.hear_key(event)}>
     <div class="stage">
@@ -44,7 +48,7 @@ view Page() {
     </div>
     <aside>
       if bench.reading is some(reading) {
-        <Plot points={bench.path.points} now={reading.response}/>
+        <Plot points={bench.path.points} now={reading.response} rows={@plotted}/>
         <Sweeper/>
         <Books ledger={reading.ledger} audit={reading.audit} mean_heat={reading.mean_heat()}/>
       }
@@ -57,6 +61,8 @@ view Page() {
         "A cell pays for a flip from its own heat, and keeps whatever the flip releases."
       </p>
     </aside>
+    // The slab has this room until there's something to put in it.
+    if measuring.kept.last_number > 0 { <Comparison/> }
   </main>
 }
 

@@ -1,7 +1,7 @@
 import random
 import test_tabs { BrowserTab, css, open_tab, role, wait }
 import ./controls { Coil }
-import ./looking { figures }
+import ./looking { figures, ice_all_over }
 import ./readings { Reading }
 import ./rules/cell { Heading }
 import ./rules/lattice { site_count }
@@ -131,24 +131,6 @@ fn watch_lesson(tab: BrowserTab) -> List<Int> {
   expect frames_as_magnet > 15 and percent_at_lift < 25
   expect_ready_to_stroke(tab)
   figures(tab, "put-in")
-}
-
-// The keys need no layout, so this test can stay in the simulated browser, which is quicker.
-fn ice_all_over(tab: BrowserTab) {
-  tab.click(role(:button, "Ice"))
-  tab.focus(css("canvas"))
-  tab.key_down("space")
-  for (arrow, times) in [
-    ("left", 20), ("up", 10), ("right", 40), ("down", 10), ("left", 40), ("down", 10),
-    ("right", 40),
-  ] {
-    for _ in 0..times {
-      tab.press(arrow)
-      wait(one_frame)
-    }
-  }
-
-  tab.key_up("space")
 }
 
 test "after iced steel, the lesson shows what it says, and does the same again" with test_tabs {

@@ -1,6 +1,6 @@
 // Helpers for tests that look at the picture and the books.
 import shading { Vec2 }
-import test_tabs { BrowserTab, TestColor, css, open_blank_tab, wait }
+import test_tabs { BrowserTab, TestColor, css, open_blank_tab, role, wait }
 import ./plane
 import ./rules/cell { Heading }
 
@@ -51,6 +51,24 @@ pub fn stroke(tab: BrowserTab, from: Vec2, to: Vec2) {
     wait(67ms)
     point_at(tab, from.mix(to, F32(k) / 15))
   }
+}
+
+// The keys need no layout, so a test can stay in the simulated browser, which is quicker.
+pub fn ice_all_over(tab: BrowserTab) {
+  tab.click(role(:button, "Ice"))
+  tab.focus(css("canvas"))
+  tab.key_down("space")
+  for (arrow, times) in [
+    ("left", 20), ("up", 10), ("right", 40), ("down", 10), ("left", 40), ("down", 10),
+    ("right", 40),
+  ] {
+    for _ in 0..times {
+      tab.press(arrow)
+      wait(67ms)
+    }
+  }
+
+  tab.key_up("space")
 }
 
 pub type Hue = white | gray | ember | green | sky | blue | purple

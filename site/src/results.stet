@@ -3,14 +3,14 @@ import ./sweep { Measurement }
 
 const most_rows = 6
 
-// There's one for each row. None is orange, which is the live trace's.
+// There's one for each row. None is near the live trace's orange.
 pub table Ink | color: Literal {
-  blue        | "#4db2ff"
-  green       | "#4fd68a"
+  blue        | "#4d94ff"
+  green       | "#5ad65a"
   pink        | "#ff6fb1"
   white       | "#e9edf5"
-  violet      | "#9b7bff"
-  yellow      | "#e3ea4b"
+  violet      | "#b07bff"
+  cyan        | "#3fe0e0"
 }
 
 pub data Row { key number: Int, ink: Ink, found: Measurement }

@@ -1,6 +1,7 @@
 import shading { vec2 }
 import ./controls { Tool }
 import ./hysteresis { Reversal }
+import ./lesson
 import ./readings { Reading }
 import ./rules/cell { Cell, Heading }
 import ./rules/lattice { is_inner }
@@ -138,6 +139,18 @@ test "iced steel doesn't reverse, and still has its loop and its work" {
   while Reading(rig.world.slab).mean_heat() >= 700 { rig.go_over(:ice, coil: 40) }
   found = rig.measure(:quick)
   expect found.curve.reversal() is none and found.work > 0 and found.heat_gained > 0
+}
+
+test "a sweep that cuts into the lesson's stroke has none of the stroke's work" {
+  set_time_limit(2m)
+  var rig = Rig(lesson.specimen, lesson.seed)
+  while rig.world.steps < 5 * 60 and lesson.cue_at(rig.world.steps) is some(cue) {
+    rig.step_by_hand(cue.controls)
+  }
+
+  expect not rig.world.magnet.is_clear()
+  found = rig.measure(:quick)
+  expect found.specimen == :lodestone
 }
 
 test "a slab that's all flaws didn't reverse" {

@@ -27,6 +27,8 @@ pub fn stop() {
   if @is_sweeping { @status = :stopped }
 }
 
+pub fn remove(number: Int) { @kept.remove(number) }
+
 pub fn step(edit rig: Rig, hand: Controls) {
   if @status == :starting { rig.start_sweep(@speed) }
   match rig.step_sweep(hand) {

@@ -1,6 +1,7 @@
 // Magnetization against field. A slab that remembers comes back by a different path, in a loop.
 import ../controls { strongest_coil }
 import ../readings { Response }
+import ../results { Row }
 import ./input
 import ./measuring
 
@@ -31,7 +32,7 @@ fn describe(now: Response) -> Text {
   "Magnetized {percent.abs()}% to the {side}"
 }
 
-pub view Plot(points: List<Response>, now: Response) {
+pub view Plot(points: List<Response>, now: Response, rows: List<Row>) {
   <section class="plot">
     <h2>"What the slab remembers"</h2>
     <svg viewBox="-40 0 330 238" role="img" aria-label="A plot of magnetization against field">
@@ -42,14 +43,15 @@ pub view Plot(points: List<Response>, now: Response) {
       <path class="axes" d="M0 110H290M145 0V220"/>
       <text x="139" y="14" text-anchor="end">"all cells east"</text>
       <text x="151" y="214">"all cells west"</text>
-      <text x="5" y="104">"field west"</text>
-      <text x="285" y="123" text-anchor="end">"field east"</text>
+      <text x="5" y="214">"field west"</text>
+      <text x="285" y="214" text-anchor="end">"field east"</text>
       for field in [-40, -20, 0, 20, 40] {
         <text class="across" x={x_of(F64(field))} y="232">"{field}"</text>
       }
       for percent in [100, 50, 0, -50, -100] {
         <text class="up" x="-4" y={y_of(F64(percent) / 100.0)}>"{percent}%"</text>
       }
+      for row in rows { <MeasuredLoop row={row}/> }
       <polyline class="faded" points={path_through(points)}/>
       <polyline points={path_through(points[max(points.size - fresh_points, 0)..])}/>
       <circle cx={x_of(now.field)} cy={y_of(now.magnetization)} r="3.5"/>
@@ -75,4 +77,12 @@ pub view Plot(points: List<Response>, now: Response) {
       "Coil off"
     </button>
   </section>
+}
+
+view MeasuredLoop(row: Row) {
+  <polyline
+    class="measured"
+    style.stroke={row.ink.color}
+    points={path_through(row.found.curve.points())}
+  />
 }

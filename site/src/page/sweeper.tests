@@ -8,7 +8,7 @@ const nothing_kept = "The sweep was stopped, and nothing was kept."
 
 fn open_quick_tab() -> BrowserTab {
   tab = open_tab("/")
-  tab.set_frame_rate(15)
+  tab.set_frame_rate(20)
   tab.click("Quick")
   tab
 }

@@ -1,0 +1,204 @@
+import test_tabs { BoundingBox, BrowserTab, css, open_tab, wait }
+import ../controls { Controls }
+import ../lesson
+import ../looking { figures, ice_all_over }
+import ../specimens { Specimen }
+import ../sweep { Measurement, Rig }
+
+with test_tabs
+
+const loops = css(".plot .measured")
+
+// With fewer frames than this, the world falls behind the clock.
+fn open_slow_tab() -> BrowserTab {
+  tab = open_tab("/")
+  tab.set_frame_rate(20)
+  tab
+}
+
+fn measure_quickly(tab: BrowserTab) {
+  tab.click("Quick")
+  tab.click("Measure")
+  wait(11_100ms)
+}
+
+fn rows_of(tab: BrowserTab) -> List<Text> { tab.texts(css(".comparison tbody tr")) }
+
+// Places count from 1.
+fn cells_of(tab: BrowserTab, place: Int) -> List<Text> {
+  tab.texts(css(".comparison tbody tr:nth-of-type({place}) > [data-label]"))[..9]
+}
+
+fn number_in(cell: Str) -> F64 {
+  cell.replace(",", "").replace("%", "").to_float() else panic("that isn't a number")
+}
+
+fn loop_at(place: Int) -> Text { css(".plot polyline.measured:nth-of-type({place})") }
+
+// A loop's points, as the coil and the reading, by the numbers on the axes.
+fn points_of(tab: BrowserTab, place: Int) -> List<(F64, F64)> {
+  points = tab.attribute(loop_at(place), "points") else panic("a loop has points")
+  points.words().list().map(point => {
+    (x, y) = point.cut(',')
+    ((number_in(x) - 145.0) / 3.2, (110.0 - number_in(y else "")) / 90.0)
+  })
+}
+
+fn area_of(points: [(F64, F64)]) -> F64 {
+  List.filled_by(160, k => (points[k].0 - points[k + 1].0) * points[k].1).sum()
+}
+
+fn color_of(tab: BrowserTab, target: Str) -> Text {
+  style = tab.attribute(target, "style") else panic("it has no color")
+  style.cut(':').1 else panic("it has no color")
+}
+
+// Each row, with its loop's color and points.
+fn all_shown(tab: BrowserTab) -> List<(Text, Text, List<(F64, F64)>)> {
+  rows = rows_of(tab)
+  expect tab.count(loops) == rows.size
+  List.filled_by(rows.size, k => (rows[k], color_of(tab, loop_at(k + 1)), points_of(tab, k + 1)))
+}
+
+fn expect_loops_in_their_rows_colors(tab: BrowserTab, count: Int) {
+  expect tab.count(loops) == count and rows_of(tab).size == count
+  colors = List.filled_by(count, k => color_of(tab, loop_at(k + 1)))
+  expect colors == List.filled_by(count, k => color_of(tab, css("tr:nth-of-type({k + 1}) .ink")))
+  expect Set.of(colors).size == count
+}
+
+// No step comes between taking a slab and measuring it, so the page's sweep can be run again here.
+fn rehearse(specimen: Specimen, seed: u32) -> Measurement {
+  var rig = Rig(specimen, seed)
+  rig.start_sweep(:slow)
+  loop {
+    if rig.step_sweep(Controls {}) is :finished(found) { return found }
+  }
+}
+
+test "three specimens get three rows and three loops, and pure iron's is the narrowest" {
+  set_time_limit(15m)
+  tab = open_slow_tab()
+  expect tab.count(css(".comparison")) == 0 and tab.count(loops) == 0
+  for k, specimen in Specimen.all {
+    tab.click(specimen.label)
+    tab.click("Measure")
+    always(() => tab.is_visible("0 units unaccounted for"), () => wait(35_100ms))
+    expect_loops_in_their_rows_colors(tab, k + 1)
+  }
+
+  expect tab.texts(css(".comparison thead th"))[..9] == [
+    "Loop", "Specimen", "Speed", "Flaws", "Mean heat", "Remanence", "Coercive field", "Work",
+    "Heat gained",
+  ]
+  expect rows_of(tab) == [
+    "1 Pure iron Slow 0% 1,563 96% 9.0 348,673 349,193",
+    "2 Lodestone Slow 10% 1,555 89% 18.0 562,310 562,850",
+    "3 Hard steel Slow 23% 1,546 89% 23.0 613,799 613,339",
+  ]
+
+  expect area_of(points_of(tab, 1)) < area_of(points_of(tab, 2)) < area_of(points_of(tab, 3))
+  expect tab.value("Coil") == "0"
+  expect tab.texts(css(".meanings b")) == ["Remanence", "Coercive field", "Work"]
+
+  curve = rehearse(:lodestone, 3).curve
+  expect curve.leads[..80].sum() - curve.leads[80..160].sum() == 562_310
+  for k, (coil, reading) in points_of(tab, 2) {
+    expect (coil - F64((k - 80).abs() - 40)).abs() < 0.001
+    expect (reading - F64(curve.leads[k]) / F64(curve.iron)).abs() < 0.001
+  }
+}
+
+test "iced steel's row says that it didn't reverse, and still has its loop" {
+  set_time_limit(10m)
+  tab = open_slow_tab()
+  tab.click("Hard steel")
+  tab.type("Coil", "40")
+  wait(3s)
+  while figures(tab, "found")[0] >= 700 * 10_240 { ice_all_over(tab) }
+  measure_quickly(tab)
+  cells = cells_of(tab, 1)
+  expect cells[..3] == ["1", "Hard steel", "Quick"]
+  expect cells[5..7] == ["didn't reverse", "didn't reverse"]
+  expect number_in(cells[7]) > 0.0 and number_in(cells[8]) > 0.0
+  expect points_of(tab, 1).size == 161 and points_of(tab, 1).all(point => point.1 > 0.0)
+}
+
+fn is_in_window(box: BoundingBox) -> Bool {
+  box.x >= 0.0 and box.y >= 0.0 and box.x + box.width <= 1280.0 and box.y + box.height <= 720.0
+}
+
+fn expect_six_rows_to_fit(tab: BrowserTab) {
+  tab.resize(1280, 720)
+  boxes = tab.bounding_boxes(css("canvas, footer, .plot, .sweeper, .books, table, .meanings"))
+  expect boxes.size == 7 and tab.bounding_box(css("canvas")).height > 320.0
+  for k, box in boxes {
+    expect is_in_window(box) and not boxes[..k].any(other => other.overlaps(box))
+  }
+
+  for (width, height) in [(320, 640), (390, 800), (769, 1000), (844, 390), (1081, 720)] {
+    tab.resize(width, height)
+    expect not tab.overflows_horizontally(css("html, main, aside, .comparison, .data-table"))
+    expect tab.bounding_box(css("canvas")).height > 200.0
+  }
+}
+
+test "the table keeps six rows that fit, and a removed one takes its loop with it" {
+  set_time_limit(20m)
+  tab = open_slow_tab()
+  for _ in 0..7 { measure_quickly(tab) }
+  expect tab.texts(css(".ink")) == ["2", "3", "4", "5", "6", "7"]
+  var older = all_shown(tab)
+  older.remove(2)
+
+  // This doesn't end the sweep.
+  tab.click("Measure")
+  wait(5s)
+  tab.click("Remove row 4")
+  expect all_shown(tab) == older
+  wait(6100ms)
+  expect tab.texts(css(".ink")) == ["2", "3", "5", "6", "7", "8"] and all_shown(tab)[..5] == older
+  expect_loops_in_their_rows_colors(tab, 6)
+  expect_six_rows_to_fit(tab)
+}
+
+test "rows can be removed from the keyboard, and don't outlast a reload" {
+  set_time_limit(10m)
+  tab = open_slow_tab()
+  for _ in 0..2 { measure_quickly(tab) }
+  tab.press_in("Remove row 1", "enter")
+  expect tab.is_focused(css(".comparison .data-table")) and tab.texts(css(".ink")) == ["2"]
+  tab.press_in("Remove row 2", "space")
+  expect tab.count(loops) == 0 and tab.has_text(css(".comparison"), "No loops are kept")
+  measure_quickly(tab)
+  expect tab.texts(css(".ink")) == ["3"]
+  tab.reload()
+  expect tab.count(css(".ink")) == 0 and tab.count(loops) == 0
+}
+
+test "the lesson hides the loops and leaves the rows, until Measure stops it" {
+  set_time_limit(10m)
+  tab = open_slow_tab()
+  tab.click("Pure iron")
+  measure_quickly(tab)
+  older = all_shown(tab)
+  tab.click("Measure")
+  wait(5s)
+  tab.click("Show me")
+  expect tab.count(loops) == 0 and rows_of(tab) == [older[0].0]
+  expect tab.attribute(css(".plot .faded"), "points")?.words().list().size == 1
+  opening = figures(tab, "put-in")[0]
+
+  wait(5s)
+  expect tab.has_text(css("footer p"), "A stroke turns") and figures(tab, "put-in")[1] > 10_000
+  tab.click("Measure")
+  expect tab.is_visible("Show me") and all_shown(tab) == older
+  wait(11_100ms)
+  expect figures(tab, "put-in")[0] == opening
+  cells = cells_of(tab, 2)
+  expect cells[..3] == ["2", "Lodestone", "Quick"] and all_shown(tab)[..1] == older
+
+  // The plot is drawn to about five cells, at each of 160 points. sweep.tests has this exactly.
+  iron = lesson.specimen.cut(lesson.seed).cells.count(cell => cell.matter == :iron)
+  expect (area_of(points_of(tab, 2)) * F64(iron) - number_in(cells[7])).abs() < 800.0
+}
