@@ -5,7 +5,7 @@ import shading { Vec2, direction, smoothstep }
 import ./controls { Tool }
 import ./plane { center_of, sites_within }
 import ./rules/heat { Heat }
-import ./rules/lattice { Site }
+import ./rules/lattice { Site, site_count }
 import ./rules/slab { Slab }
 import ./specimens { flaw_radius, has_its_crust }
 
@@ -21,6 +21,7 @@ pub fn apply(tool: Tool, edit slab: Slab, at: Vec2, edit rng: Rng) {
   claim slab.ledger.by_cooling == before.by_cooling or tool == :ice
   claim slab.ledger.by_warming >= before.by_warming and slab.ledger.by_cooling <= before.by_cooling
   claim if has_its_crust(old slab.cells) { has_its_crust(slab.cells) }
+  claim every site in 0..site_count { slab.cells[site].field == old slab.cells[site].field }
 
   if tool == :flaws { sprinkle(edit slab, at, edit rng) }
   for site in sites_within(at, tool.radius) {

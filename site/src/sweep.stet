@@ -5,7 +5,7 @@ import ./readings { rounded }
 import ./rules/lattice { columns, rows, site_count }
 import ./rules/slab { Ledger, Slab }
 import ./specimens { Specimen }
-import ./world { World, steps_per_second }
+import ./world { World, lead_of, steps_per_second }
 
 pub table Speed | label: Str | settings_per_second: Int {
   slow          | "Slow"     | 5
@@ -31,7 +31,7 @@ data Tally { iron: Size, lead: Int, heat: Int, ledger: Ledger }
 fn Tally.new(slab: Slab) -> Tally {
   Tally {
     iron: slab.cells.count(cell => cell.matter == :iron),
-    lead: slab.cells.sum(cell => if cell.matter == :iron { Int(cell.heading.x) } else { 0 }),
+    lead: lead_of(slab.cells),
     heat: slab.audit().as_heat,
     ledger: slab.ledger,
   }

@@ -45,17 +45,17 @@ fn count_iron(world: World, heading: Heading) -> Int {
   world.slab.cells.count(cell => cell.matter == :iron and cell.heading == heading)
 }
 
-fn lead_of(world: World) -> Int { count_iron(world, :east) - count_iron(world, :west) }
+fn count_lead(world: World) -> Int { count_iron(world, :east) - count_iron(world, :west) }
 
 // The owner's words, carried out by a person with a very steady hand.
 fn measure_by_hand(edit world: World, specimen: Specimen, speed: Speed) -> Measurement {
   for _ in 0..180 { world.step(Controls { coil: 40 }) }
   began = copy world.slab
-  var leads: List<Int> = [lead_of(world)], area = 0
+  var leads: List<Int> = [count_lead(world)], area = 0
   for coil in List.filled_by(80, k => 39 - k) + List.filled_by(80, k => k - 39) {
-    area += (world.coil - coil) * lead_of(world)
+    area += (world.coil - coil) * count_lead(world)
     for _ in 0..if speed == :slow { 12 } else { 3 } { world.step(Controls { coil }) }
-    leads.push(lead_of(world))
+    leads.push(count_lead(world))
   }
 
   expect world.slab.ledger == Ledger { ..began.ledger, by_field: began.ledger.by_field + area }

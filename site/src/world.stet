@@ -4,8 +4,8 @@ import ./brushes
 import ./controls { Coil, Controls }
 import ./magnet { Magnet, reach }
 import ./plane { InnerSite, center_of, sites_within }
-import ./rules/cell { Field }
-import ./rules/energy { magnetic_energy }
+import ./rules/cell { Cell, Field }
+import ./rules/energy { Cells, magnetic_energy }
 import ./rules/lattice { is_inner, site_count }
 import ./rules/slab { Ledger, Slab }
 import ./specimens { Specimen, has_its_crust }
@@ -24,6 +24,17 @@ pub type World {
   is_touched: Bool = false,
 }
   claim has_its_crust(@slab.cells)
+  claim feels_coil(@slab.cells, @coil, sites_under(@magnet))
+
+// Each cell inside the crust is in the coil's field and no other, unless it's at one of these
+// sites.
+spec fn feels_coil(cells: Cells, coil: Coil, except: [InnerSite]) -> Bool {
+  every site in 0..site_count {
+    if is_inner(site) {
+      except.has(site) or cells[site].field == Field { x: i16(coil) }
+    }
+  }
+}
 
 pub fn World.new(specimen: Specimen, seed: u32) -> World {
   claim result.slab.ledger == Ledger { opening: energy_of(result.slab) }
@@ -51,6 +62,12 @@ pub fn World.step(edit self, controls: Controls) {
   claim @slab.ledger.by_cooling == before.by_cooling
     or (controls.is_using(:ice) and @slab.ledger.by_cooling < before.by_cooling)
 
+  // The coil's work is its fall, times the slab's lead as it was just before.
+  claim if old @magnet.lowered == 0 and not controls.is_using(:magnet) {
+    @slab.ledger.by_field - before.by_field
+      == (old @coil - controls.coil) * lead_of(old @slab.cells)
+  }
+
   // A flaw is free inside a domain, so the ledger alone wouldn't show one that came by itself.
   claim controls.is_using(:flaws)
     or controls.is_using(:mend)
@@ -76,6 +93,19 @@ pub fn World.step(edit self, controls: Controls) {
 
 spec fn energy_of(slab: Slab) -> Int { magnetic_energy(slab.cells) + slab.stores.sum() }
 
+// How many more of the cells that can flip point east than west.
+pub fn lead_of(cells: [Cell]) -> Int {
+  claim result
+    == cells.count(cell => cell.matter == :iron and cell.heading == :east)
+      - cells.count(cell => cell.matter == :iron and cell.heading == :west)
+
+  cells.sum(eastward)
+}
+
+fn eastward(cell: Cell) -> Int {
+  if cell.matter == :iron { cell.heading.x } else { 0 }
+}
+
 fn World.use_brush(edit self, controls: Controls) {
   at = controls.pointer else return
   is_between_flaws = controls.tool == :flaws and @hand.is_pressed and @steps % steps_per_flaw != 0
@@ -86,6 +116,7 @@ fn World.use_brush(edit self, controls: Controls) {
 
 fn World.pass_time(edit self) {
   claim @slab.ledger == old @slab.ledger
+  claim every site in 0..site_count { @slab.cells[site].matter == old @slab.cells[site].matter }
 
   // A new slab starts in slow motion, or its patchwork would settle before anyone had seen it.
   instants = if @is_touched { instants_per_step } else { min(1 + @steps / 150, instants_per_step) }
@@ -99,25 +130,68 @@ fn World.move_magnet(edit self, controls: Controls) {
   pointer = if controls.tool == :magnet { controls.pointer } else { none }
   was_held = @hand.tool == :magnet and @hand.is_pressed and @hand.pointer is not none
   @magnet.follow(pointer, controls.is_pressed, was_held)
-  for pose in [before, @magnet] {
-    if pose.is_clear() { continue }
-    for site in sites_within(pose.at, reach) { @update_field(site) }
-  }
+  take_magnet_away(edit @slab, before, @coil)
+  add_magnet(edit @slab, @magnet, @coil)
 }
 
 fn World.set_coil(edit self, coil: Coil) {
+  spec before = old @slab
+  spec fall = old @coil - coil
+  claim only_fields_changed(before, @slab)
+  claim if fall == 0 { identical(@slab, before) }
+  claim if @magnet.is_clear() {
+    @slab.ledger.by_field - before.ledger.by_field == fall * lead_of(before.cells)
+  }
+
   if coil == @coil { return }
   @coil = coil
   for site in 0..site_count {
-    if is_inner(site) { @update_field(site) }
+    invariant if @magnet.is_clear() {
+      @slab.ledger.by_field - before.ledger.by_field == fall * before.cells[..site].sum(eastward)
+    }
+
+    if is_inner(site) { @slab.set_field(site, Field { x: i16(coil) }) }
+  }
+
+  add_magnet(edit @slab, @magnet, coil)
+}
+
+spec fn only_fields_changed(before: Slab, after: Slab) -> Bool {
+  after.ledger == Ledger { ..before.ledger, by_field: after.ledger.by_field }
+    and every site in 0..site_count {
+      after.cells[site] == Cell { ..before.cells[site], field: after.cells[site].field }
+    }
+}
+
+fn sites_under(magnet: Magnet) -> List<InnerSite> {
+  if magnet.is_clear() { [] } else { sites_within(magnet.at, reach) }
+}
+
+fn take_magnet_away(edit slab: Slab, magnet: Magnet, coil: Coil) {
+  proved require feels_coil(slab.cells, coil, sites_under(magnet)) and has_its_crust(slab.cells)
+  claim feels_coil(slab.cells, coil, []) and has_its_crust(slab.cells)
+  claim only_fields_changed(old slab, slab)
+  claim if magnet.is_clear() { identical(slab, old slab) }
+
+  sites = sites_under(magnet)
+  for k, site in sites {
+    invariant feels_coil(slab.cells, coil, sites[k..])
+
+    slab.set_field(site, Field { x: i16(coil) })
   }
 }
 
 // This is where the pointer's fractions become whole units.
-fn World.update_field(edit self, site: InnerSite) {
-  pull = @magnet.field_at(center_of(site))
-  field = Field { x: to_units(pull.x + F32(@coil)), y: to_units(pull.y) }
-  if field != @slab.cells[site].field { @slab.set_field(site, field) }
+fn add_magnet(edit slab: Slab, magnet: Magnet, coil: Coil) {
+  proved require feels_coil(slab.cells, coil, []) and has_its_crust(slab.cells)
+  claim feels_coil(slab.cells, coil, sites_under(magnet)) and has_its_crust(slab.cells)
+  claim only_fields_changed(old slab, slab)
+  claim if magnet.is_clear() { identical(slab, old slab) }
+
+  for site in sites_under(magnet) {
+    pull = magnet.field_at(center_of(site))
+    slab.set_field(site, Field { x: to_units(pull.x + F32(coil)), y: to_units(pull.y) })
+  }
 }
 
 fn to_units(pull: F32) -> i16 { i16(pull.round().to_int_clamped(-32_767, 32_767)) }

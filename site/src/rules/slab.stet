@@ -82,6 +82,8 @@ pub fn Slab.set_field(edit self, site: Site, field: Field) {
   proved require is_inner(site)
   claim @cells == (old @cells).with_item_at(site, Cell { ..old @cells[site], field })
   claim @stores == old @stores and @ledger == Ledger { ..old @ledger, by_field: @ledger.by_field }
+  claim @ledger.by_field - old @ledger.by_field
+    == @cells[site].field_energy() - old @cells[site].field_energy()
 
   changed = Cell { ..@cells[site], field }
   @ledger.by_field += cost_of(@cells, site, changed)
