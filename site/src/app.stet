@@ -8,6 +8,7 @@ import ./page/measuring
 import ./page/plot { Plot }
 import ./page/sweeper { Sweeper }
 import ./page/toolbar { Toolbar }
+import ./results { Results }
 import ./rules/cell { Heading }
 import ./rules/slab { Slab }
 import ./specimens { Specimen }
@@ -21,6 +22,9 @@ claim never uses Slab.cool except [World.step]
 
 // Nor may it make a copy with other cells or heat, which would open books that hid the change.
 claim never uses Slab.new except [World.new]
+
+// A row comes only from a sweep that has finished.
+claim never uses Results.add except [measuring.step]
 
 // The lesson's words are true only of its own slab.
 claim never uses input.hand_to_lesson except [bench.start_lesson]

@@ -20,6 +20,15 @@ pub fn coil_at(setting: Setting) -> Coil {
 // setting ended.
 pub data Loop { iron: Size, leads: List<Int> } where leads.size == last_setting + 1
 
+// The area that the first `changes` of the coil enclose. Each adds its fall times the lead before
+// it.
+pub spec fn area_of(leads: [Int], changes: Int) -> Int {
+  require 0 <= changes <= last_setting and changes <= leads.size
+
+  if changes == 0 { return 0 }
+  area_of(leads, changes - 1) + (coil_at(changes - 1) - coil_at(changes)) * leads[changes - 1]
+}
+
 pub fn Loop.points(self) -> List<Response> {
   List.filled_by(@leads.size, setting => Response {
     field: F64(coil_at(setting)),

@@ -30,12 +30,12 @@ fn Rig.finish(edit self, hand: Controls = Controls {}) -> Measurement {
 fn Rig.measure(edit self, speed: Speed) -> Measurement {
   @start_sweep(speed)
   found = @finish()
-  expect found.work == area_of(found.curve)
+  expect found.work == count_area(found.curve)
   expect @world.slab.audit().total() == @world.slab.ledger.balance()
   found
 }
 
-fn area_of(curve: Loop) -> Int { curve.leads[..80].sum() - curve.leads[80..160].sum() }
+fn count_area(curve: Loop) -> Int { curve.leads[..80].sum() - curve.leads[80..160].sum() }
 
 fn reversal_of(found: Measurement) -> Reversal {
   found.curve.reversal() else panic("it didn't reverse")
