@@ -29,10 +29,11 @@ canvas:not(:focus-visible) + #bench-keys { display: none; }
 .warm svg { color: #ff7a3c; }
 .flaw svg { color: #55565e; }
 
-aside { grid-area: 1 / 2 / 3; display: flex; flex-direction: column; gap: 12px; padding: 14px 20px; overflow-y: auto; background: #13161e; border-left: 1px solid var(--rule); font-variant-numeric: tabular-nums; }
+aside { grid-area: 1 / 2 / 3; display: flex; flex-direction: column; gap: 10px; padding: 10px 20px; overflow-y: auto; background: #13161e; border-left: 1px solid var(--rule); font-variant-numeric: tabular-nums; }
 
 .plot { display: grid; grid-template-columns: 1fr auto; gap: 4px 10px; align-items: end; }
 .plot > :is(h2, svg, p) { grid-column: 1 / -1; }
+.plot > h2 { margin: 0; }
 .plot svg { width: 100%; border-radius: 8px; background: #0b0d12; }
 .plot .grid { stroke: #181c25; }
 .plot .axes { stroke: #3a4150; }
@@ -45,7 +46,7 @@ aside { grid-area: 1 / 2 / 3; display: flex; flex-direction: column; gap: 12px; 
 .plot .measured ~ polyline:not(.measured) { stroke-width: 1; }
 .plot .faded { opacity: 0.4; }
 .plot circle { fill: white; filter: drop-shadow(0 0 4px var(--ember)); }
-.plot p { margin: 0 0 6px; text-align: center; color: var(--ember); }
+.plot p { margin: 0; text-align: center; color: var(--ember); }
 .plot label { gap: 4px; font-size: 12px; font-weight: 400; color: var(--faint); }
 .plot label span { width: 0; white-space: nowrap; }
 
@@ -64,7 +65,7 @@ aside { grid-area: 1 / 2 / 3; display: flex; flex-direction: column; gap: 12px; 
 .books p { grid-column: 1 / -1; margin: 0; text-align: center; color: #6fd6b4; }
 .books #mean-heat { margin-top: -4px; color: var(--ember); }
 
-.comparison { display: grid; grid-template-columns: minmax(0, 1fr); background: #0d0f16; gap: 6px; padding: 4px 22px 10px; border-top: 1px solid var(--rule); font-size: 12px; font-variant-numeric: tabular-nums; }
+.comparison { display: grid; grid-template-columns: minmax(0, 1fr); gap: 6px; padding: 4px 22px 10px; border-top: 1px solid var(--rule); font-size: 12px; font-variant-numeric: tabular-nums; }
 .ink { padding-left: 8px; border-left: 22px solid; }
 .meanings { color: var(--faint); }
 .meanings p { margin: 0; }

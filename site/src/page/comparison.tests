@@ -130,8 +130,9 @@ fn is_in_window(box: BoundingBox) -> Bool {
 
 fn expect_six_rows_to_fit(tab: BrowserTab) {
   tab.resize(1280, 720)
-  boxes = tab.bounding_boxes(css("canvas, footer, .plot, .sweeper, .books, table, .meanings"))
-  expect boxes.size == 7 and tab.bounding_box(css("canvas")).height > 320.0
+  boxes =
+    tab.bounding_boxes(css("canvas, footer, .plot, .sweeper, .books, table, .meanings, .about"))
+  expect boxes.size == 8 and tab.bounding_box(css("canvas")).height > 320.0
   for k, box in boxes {
     expect is_in_window(box) and not boxes[..k].any(other => other.overlaps(box))
   }
