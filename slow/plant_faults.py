@@ -77,6 +77,17 @@ FAULTS = {
         ("a cancel isn't heard", "page/bench.stet", CANCEL_AND_LEAVE, ""),
         ("a tap is never used up", "page/input.stet", "@unseen.pop_front()", "@unseen.last()"),
     ],
+    ("page/sweeper.tests", "each interruption"): [
+        ("a sweep ignores a press", "page/input.stet", "measuring.stop()\n  @holder", "@holder"),
+        ("a sweep ignores the slider", "page/input.stet", "measuring.stop()\n  @coil", "@coil"),
+        ("a sweep restores the coil", "page/input.stet", "  set_coil(0)", "  stop_lesson()"),
+    ],
+    ("page/sweeper.tests", "stays let go"): [
+        ("a sweep keeps a tool held", "page/input.stet", "@holder = none\n  set_coil", "set_coil"),
+    ],
+    ("page/sweeper.tests", "just before a sweep"): [
+        ("a sweep puts off a tap", "page/bench.stet", " and not input.has_unseen_presses()", ""),
+    ],
 }
 
 PROJECT = pathlib.Path(__file__).resolve().parent.parent
