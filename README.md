@@ -27,7 +27,7 @@ The owner has settled these:
 ### Measuring
 A sweep holds the coil at 40 for three seconds, takes it by ones down to -40 and back, and turns it off. Each of those 160 settings lasts a fifth of a second at "Slow", or a twentieth at "Quick", in the world's time. A reading ends the hold and each setting. It's the cells that point east less those that point west, as a share of those that can flip, or 0 if none can.
 
-A finished sweep adds a row to the table, and its loop to the plot in the row's color.
+A finished sweep adds a row to the table, and its loop to the plot in the row's color. The table and its explanations appear with the first row, and take their room from the slab.
 - **Flaws** are a share of the cells inside the outermost ring, and **mean heat** is over all the cells. Both are as the loop began, after the hold.
 - **Remanence** is half of the reading at coil 0 going down less that going up.
 - **Coercive field** is half of the upward crossing less the downward one. The downward crossing is the first setting going down at which the reading passes from above zero to zero or below, and the upward one is its mirror. If either is missing, both figures say "didn't reverse". Neither is ever below 0.
@@ -35,7 +35,7 @@ A finished sweep adds a row to the table, and its loop to the plot in the row's 
 - The coercive field has one decimal. The other figures are whole, with halves rounded up.
 - The table keeps six rows, and a seventh pushes out the oldest. A number is never reused. Rows outlast fresh slabs and the lesson, which hides their loops while it runs, but not a reload.
 
-"Stop measuring", pressing a tool on the bench, the slider, "Coil off", a fresh slab and "Show me" each end a sweep at once, with no row, and the page says so. The coil is then off, unless the slider has just set it. Hovering, picking a tool and removing a row don't end it, and its speed can't be changed. "Measure" stops the lesson, keeping its slab, and lets go of any held tool.
+"Stop measuring", pressing a tool on the bench, the slider, "Coil off", a fresh slab and "Show me" each end a sweep at once, with no row, and the page says so. The coil is then off, unless the slider has just set it. Hovering, picking a tool and removing a row don't end it, and its speed can't be changed. "Measure" stops the lesson, keeping its slab, and lets go of any held tool. A hidden tab's sweep waits, as its world does.
 
 These must always hold:
 - A row tells of one whole loop on one slab, which nothing but the sweep touched, and never changes afterward.
@@ -59,10 +59,18 @@ These are **proved** of every step in world.stet, whatever controls it's given. 
 - A stroke begins where the magnet is put down, even if it's still lifting from the last one.
 - No flaw comes or goes unless the tool for flaws or for mending is pressed.
 - The outermost ring always runs along the edge, and no tool puts a flaw or a field in it.
+- Once the magnet has lifted, every cell inside that ring is in the coil's field and no other. Changing the coil then takes work equal to its fall, times the cells that can flip and point east less those that point west.
+
+These are **proved** of measuring, in sweep.stet and results.stet. The compiler checks that only the function which steps a sweep adds a row.
+- Each step of a sweep is one ordinary step of the world, with nothing pressed and the coil at the sweep's setting.
+- A sweep gives a result only after the hold and all 160 settings, in order and on one slab. Any other step of that slab ends it.
+- Its work is exactly its loop's area, counted in cells, and exactly what the books' Magnets gained after the hold. No other line of the ledger moved meanwhile. Its heat gained is what the slab's heat gained.
+- A remanence or a coercive field is never below 0.
+- There are at most six rows, each with a number and an ink of its own. A new row takes the next number, and pushes out only the oldest of six. Removing one leaves the rest. No row ever changes, and no number comes back.
 
 The proofs stop there. They don't say that the page passes on what the person really did, or shows what the slab really is, and a slab whose cells never flipped would satisfy those above. These are **only tested**:
 - The page reports a press only while the main button, a finger or Space is down, and never runs two presses together. Whichever presses first has the tool until it lets go. Leaving the window lets go too, as does opening the browser's menu with the mouse. If a mouse's release is lost some other way, its next move lets go.
-- The coil's slider, the lesson and the keys count as the pointer.
+- The coil's slider, a sweep, the lesson and the keys count as the pointer.
 - Magnetic energy counts each wall once, out to the edges, and each pair of neighbors trades once in a step. Both are compared with plain versions on random slabs.
 - Each cell feels the field of the magnet and the coil as they are now, and flaws come and go only within reach of the right tool. Generated gestures try every tool on every specimen.
 - Cells do flip, walls snag on flaws, heat spreads evenly, and a stroke magnetizes and warms the slab.
@@ -70,7 +78,10 @@ The proofs stop there. They don't say that the page passes on what the person re
 - Heat that a slab really gains, from a stroke, a jumping wall or the flame, glows.
 - Ice never makes iron that's at room heat glow. Generated icings try the shaders' formulas on the CPU, and one is checked in the picture.
 - The lesson shows what each caption says, and plays the same whatever was on the bench before it. The figure under the plot is at least 60% while the slab is "still a magnet", and under 25% when the flame lifts. At the end, and ten seconds later, it's under 40%, three headings or more each have a tenth of the cells that can flip, and the mean heat is within 150 units of room heat.
-- Domains, needles, walls, flaws, filings and tools are drawn where they are, at a sample of places. `slow/plant_faults.py` shows that these tests and the pointer's can fail, by planting 28 faults in turn. It takes about five minutes, so run it by hand when you change them.
+- Domains, needles, walls, flaws, filings and tools are drawn where they are, at a sample of places. `slow/plant_faults.py` shows that these tests, the pointer's and the sweep's can fail, by planting 33 faults in turn. It takes about five minutes, so run it by hand when you change them.
+- How long a sweep's settings last, and its flaws, mean heat, remanence and coercive field. They're compared with plain versions, and with the owner's ranges for each specimen.
+- What ends a sweep and what doesn't, where that leaves the coil, and what the page says.
+- The table and the plot show each row's own figures, loop and color. Six rows fit a window of 1280 by 720, and nothing scrolls sideways on a phone.
 - The figures on the page, the plot, and the fastest stroke.
 
 Any index or sum that the compiler can't prove safe is **checked at run time**, where a failure is a panic and not a wrong figure. Nothing checks the picture's decoration, such as its shadows and the pulses on the coils, and the tests draw only on a software GPU.
@@ -78,6 +89,6 @@ Any index or sum that the compiler can't prove safe is **checked at run time**, 
 The glow is like a thermal camera's. It shows what's warmer than most of the slab, but only as far as that's also above room heat, which is 1,500 units a cell. It also shows what has just warmed, and what's very hot. The magnet's field is simpler than a real one: it points one way, and the arcs around the bar are only a sketch.
 
 ## The code
-In site/src, rules/ has the physics in whole numbers, starting from slab.stet. world.stet applies the pointer to it, draw/ has the shaders, and page/ has the controls and instruments. Whatever one frame leaves for the next belongs in draw/maps.stet's `Afterimage`, which is dropped with its slab.
+In site/src, rules/ has the physics in whole numbers, starting from slab.stet. world.stet applies the pointer to it, sweep.stet measures it, draw/ has the shaders, and page/ has the controls and instruments. Whatever one frame leaves for the next belongs in draw/maps.stet's `Afterimage`, which is dropped with its slab.
 
-The page uses Stet's look, icons, shortcuts and tooltips. It leaves out extra/data_table, since the books are two short lists with nothing to sort, and extra/zoomable, since dragging has to move the tools. The layout is fixed, so it has no extra/panes.
+The page uses Stet's look, icons, shortcuts and tooltips, and extra/data_table for the results. The books don't use that, since they're two short lists with nothing to sort. The page leaves out extra/zoomable, since dragging has to move the tools. The layout is fixed, so it has no extra/panes.
