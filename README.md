@@ -11,6 +11,7 @@ A slab of 10,240 tiny magnets, written in Stet and drawn by WebGPU. Each points 
 - **Swing the coil,** which puts one field across the whole slab, and watch the plot trace a hysteresis loop.
 - **Press "Measure"** to have the coil swung for you, and set one slab's loop and figures beside another's.
 - **Sprinkle flaws** or mend them, and add or remove heat with the **flame** and the **ice**. The number keys pick a tool.
+- **Press "Room heat"** to bring the whole slab back to 1,500 units a cell, and try it again at the same temperature.
 - **Use the keyboard.** Tab to the slab, move the tool with the arrows, and hold Space to press it.
 - **Press "Show me"** for an 85-second lesson, which works the same tools and goes in the same books. It first takes a fresh lodestone, the same one every time, so a teacher can rehearse. Stopping it leaves its slab on the bench.
 - **Take a fresh slab** of pure iron, lodestone or hard steel, which opens fresh books. It's a different slab each time. From its first frame it shows only its own domains, walls and heat.
@@ -24,6 +25,19 @@ The owner has settled these:
 - A slab isn't kept. A reload, a specimen's button or "Show me" discards it, and nothing asks first.
 - Heat may cross several cells in a step.
 
+### Room heat
+For five of the world's seconds after "Room heat" is pressed, the room trades heat with every cell, flaws and outermost ring included. Each step begins by moving a cell's heat a fortieth of the way to 1,500, rounded up to a whole unit. Then the slab is insulated again. The books' Room line is what the room has given less what it has taken.
+
+It can be pressed at any time, and a second press starts the five seconds again. The button and the caption show that the room is at work, and the tools and the coil go on working. Pressing it stops the lesson, keeping its slab, and ends a new slab's slow motion, as the coil does. Only a fresh slab or "Show me" ends it early.
+
+The owner hasn't said how the room and a sweep should meet. Nothing but the sweep may touch a slab that's being measured, so they never overlap:
+- "Room heat" ends a sweep with no row, as the slider does, even one that's still waiting.
+- If "Measure" is pressed while the room is at work, the sweep waits with the coil off, and the page says so. Its hold begins when the five seconds are up.
+
+These must always hold:
+- Every unit that the room gives or takes is on its own line of the books, which moves at no other time.
+- The room changes only heat, and never takes a cell's heat away from 1,500 or past it.
+
 ### Measuring
 A sweep holds the coil at 40 for three seconds, takes it by ones down to -40 and back, and turns it off. Each of those 160 settings lasts a fifth of a second at "Slow", or a twentieth at "Quick", in the world's time. A reading ends the hold and each setting. It's the cells that point east less those that point west, as a share of those that can flip, or 0 if none can.
 
@@ -35,7 +49,7 @@ A finished sweep adds a row to the table, and its loop to the plot in the row's 
 - The coercive field has one decimal. The other figures are whole, with halves rounded up.
 - The table keeps six rows, and a seventh pushes out the oldest. A number is never reused. Rows outlast fresh slabs and the lesson, which hides their loops while it runs, but not a reload.
 
-"Stop measuring", pressing a tool on the bench, the slider, "Coil off", a fresh slab and "Show me" each end a sweep at once, with no row, and the page says so. The coil is then off, unless the slider has just set it. Hovering, picking a tool and removing a row don't end it, and its speed can't be changed. "Measure" stops the lesson, keeping its slab, and lets go of any held tool. A hidden tab's sweep waits, as its world does.
+"Stop measuring", pressing a tool on the bench, the slider, "Coil off", "Room heat", a fresh slab and "Show me" each end a sweep at once, with no row, and the page says so. The coil is then off, unless the slider has just set it. Hovering, picking a tool and removing a row don't end it, and its speed can't be changed. "Measure" stops the lesson, keeping its slab, and lets go of any held tool. A hidden tab's sweep waits, as its world does.
 
 These must always hold:
 - A row tells of one whole loop on one slab, which nothing but the sweep touched, and never changes afterward.
