@@ -1,6 +1,7 @@
 import shading { vec2 }
 import ./rules/lattice { site_at }
-import ./specimens { Specimen, room_heat }
+import ./rules/room { room_heat }
+import ./specimens { Specimen }
 
 const middle = vec2(64, 40)
 

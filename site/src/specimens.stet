@@ -5,6 +5,7 @@ import ./plane { center_of, sites_within, slab_size }
 import ./rules/cell { Cell, Heading }
 import ./rules/energy { Cells }
 import ./rules/lattice { Site, column_of, is_inner, row_of, rows, site_count }
+import ./rules/room { room_heat }
 import ./rules/slab { Slab }
 
 pub table Specimen | label: Str   | flaw_count: Int {
@@ -12,9 +13,6 @@ pub table Specimen | label: Str   | flaw_count: Int {
   lodestone        | "Lodestone"  | 190
   steel            | "Hard steel" | 450
 }
-
-// What each cell's store holds at first.
-pub const room_heat = 1500
 
 // A new slab is a patchwork that has just been quenched, and whose walls have yet to settle.
 const patch_count = 170

@@ -6,8 +6,8 @@ import shading { Rgba, Vec2, rgba, transparent, vec2 }
 import ../plane { slab_size }
 import ../rules/cell { Heading, Matter }
 import ../rules/lattice { columns, rows, site_count }
+import ../rules/room { room_heat }
 import ../rules/slab { Slab }
-import ../specimens { room_heat }
 
 pub data Maps {
   // How much a cell has lately pointed east, south, west and north.

@@ -5,7 +5,8 @@ import ./dice
 import ./energy { Cells, cost_of, magnetic_energy }
 import ./flips { each_paid_in_full, no_neighbors_flipped, only_iron_turned }
 import ./heat { Heat, Stores, comes_by_trades, has_no_new_extremes, pair_count }
-import ./lattice { Site, is_inner }
+import ./lattice { Site, is_inner, site_count }
+import ./room { gift_to, is_toward_room_heat }
 
 // The energy that a slab began with, and what each kind of touch has added since. What a touch
 // removes counts as negative.
@@ -15,9 +16,12 @@ pub data Ledger {
   by_flaws: Int = 0,
   by_warming: Int = 0,
   by_cooling: Int = 0,
+  by_room: Int = 0,
 }
 
-pub fn Ledger.balance(self) -> Int { @opening + @by_field + @by_flaws + @by_warming + @by_cooling }
+pub fn Ledger.balance(self) -> Int {
+  @opening + @by_field + @by_flaws + @by_warming + @by_cooling + @by_room
+}
 
 pub type Slab {
   pub readonly cells: Cells,
@@ -121,4 +125,20 @@ pub fn Slab.cool(edit self, site: Site, units: Heat) {
   taken = min(units, @stores[site])
   @stores[site] -= taken
   @ledger.by_cooling -= taken
+}
+
+// The room reaches every cell, flaws and crust included.
+pub fn Slab.trade_with_room(edit self) {
+  spec had = old @stores
+  claim every site in 0..site_count { @stores[site] == had[site] + gift_to(had[site]) }
+  claim every site in 0..site_count { is_toward_room_heat(had[site], @stores[site]) }
+  claim identical(self, Slab { ..old self, stores: @stores, ledger: @ledger })
+  claim @ledger == Ledger { ..old @ledger, by_room: @ledger.by_room }
+  claim @ledger.by_room - old @ledger.by_room == @stores.sum() - had.sum()
+
+  for site in 0..site_count {
+    units = gift_to(@stores[site])
+    @stores[site] += units
+    @ledger.by_room += units
+  }
 }
