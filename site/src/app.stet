@@ -19,6 +19,7 @@ claim never uses Slab.set_field except [World.step]
 claim never uses Slab.set_flaw except [World.step]
 claim never uses Slab.warm except [World.step]
 claim never uses Slab.cool except [World.step]
+claim never uses Slab.trade_with_room except [World.step]
 
 // Nor may it make a copy with other cells or heat, which would open books that hid the change.
 claim never uses Slab.new except [World.new]

@@ -16,6 +16,7 @@ const ice_heat = 600
 pub fn apply(tool: Tool, edit slab: Slab, at: Vec2, edit rng: Rng) {
   spec before = old slab.ledger
   claim slab.ledger.opening == before.opening and slab.ledger.by_field == before.by_field
+  claim slab.ledger.by_room == before.by_room
   claim slab.ledger.by_flaws == before.by_flaws or tool is :flaws | :mend
   claim slab.ledger.by_warming == before.by_warming or tool == :flame
   claim slab.ledger.by_cooling == before.by_cooling or tool == :ice

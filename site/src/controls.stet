@@ -15,12 +15,14 @@ pub const strongest_coil = 40
 // The field that the coils put across the whole slab, toward the east.
 pub type Coil = Int where -strongest_coil <= it <= strongest_coil
 
-// `pointer` is none while it's off the bench.
+// `pointer` is none while it's off the bench. `calls_room` is true for just one step at each press
+// of "Room heat".
 pub data Controls {
   tool: Tool = :magnet,
   pointer: Vec2? = none,
   is_pressed: Bool = false,
   coil: Coil = 0,
+  calls_room: Bool = false,
 }
 
 pub spec fn Controls.is_using(self, tool: Tool) -> Bool {

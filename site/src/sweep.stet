@@ -67,6 +67,7 @@ spec fn is_unbroken(tallies: [Tally]) -> Bool {
 spec fn Sweep.is_true_of(self, world: World) -> Bool {
   setting = @tallies.size
   if setting > last_setting or @steps >= @steps_due() or not is_unbroken(@tallies) { return false }
+  if world.is_room_at_work() { return false }
 
   // A magnet that was down as the sweep started has lifted long before the hold ends.
   last = @tallies.last() else return world.magnet.lowered <= max(4 - @steps, 0)
@@ -99,7 +100,9 @@ pub fn Rig.step_by_hand(edit self, controls: Controls) {
   @world.step(controls)
 }
 
+// Nothing but a sweep may touch its slab, so it has to wait for the room.
 pub fn Rig.start_sweep(edit self, speed: Speed) {
+  proved require not @world.is_room_at_work()
   claim identical(self, Rig { ..old self, sweep: Sweep { speed } })
 
   @sweep = Sweep { speed }
@@ -117,6 +120,8 @@ pub fn Rig.step_sweep(edit self, hand: Controls) -> Progress {
   // The slab takes one ordinary step, in which nothing but the coil is at work.
   claim World.step.calls.size == 1
   claim not @world.hand.is_pressed and @world.coil == coil_at(was.tallies.size)
+  claim @world.slab.ledger.by_room == old @world.slab.ledger.by_room
+    and not @world.is_room_at_work()
 
   // Each setting is tallied as it ends, and there's a result only when the last one has.
   claim (result is :finished(_)) == (is_setting_over and was.tallies.size == 160)
@@ -144,7 +149,8 @@ pub fn Rig.step_sweep(edit self, hand: Controls) -> Progress {
   }
 
   var sweep = @sweep.take() else panic("no sweep has been started")
-  @world.step(Controls { ..hand, is_pressed: false, coil: coil_at(sweep.tallies.size) })
+  coil = coil_at(sweep.tallies.size)
+  @world.step(Controls { ..hand, is_pressed: false, coil, calls_room: false })
   sweep.steps += 1
   if sweep.steps == sweep.steps_due() {
     sweep.tallies.push(Tally(@world.slab))

@@ -71,7 +71,8 @@ fn measure_by_hand(edit world: World, specimen: Specimen, speed: Speed) -> Measu
   }
 }
 
-// The tool is still down as the sweep starts, and the page wrongly goes on saying so.
+// The tool is still down as the sweep starts, and the page wrongly goes on saying so, and calling
+// the room.
 test "a sweep does and finds just what the coil would by hand, whatever came before it" {
   set_time_limit(5m)
   (speed, tool, coil) =
@@ -84,7 +85,8 @@ test "a sweep does and finds just what the coil would by hand, whatever came bef
 
   var by_hand = copy rig.world
   rig.start_sweep(speed)
-  expect rig.finish(hand) == measure_by_hand(edit by_hand, :lodestone, speed)
+  expect rig.finish(Controls { ..hand, calls_room: true })
+    == measure_by_hand(edit by_hand, :lodestone, speed)
   expect rig.world.slab == by_hand.slab and rig.world.steps == by_hand.steps
 }
 
@@ -163,4 +165,18 @@ test "a slab that's all flaws didn't reverse" {
   found = sum_up(:steel, :slow, List.filled(161, tally))
   expect found.flaws == 100 and found.mean_heat == 7
   expect found.curve.leads.all(lead => lead == 0) and found.curve.reversal() is none
+}
+
+test "the room ends a sweep, and takes no part in the next" {
+  set_time_limit(2m)
+  var rig = Rig(:lodestone, 2)
+  rig.start_sweep(:quick)
+  for _ in 0..400 { _ = rig.step_sweep(Controls {}) }
+  rig.step_by_hand(Controls { calls_room: true })
+  expect rig.sweep is none
+  while rig.world.is_room_at_work() { rig.run(1) }
+  taken = rig.world.slab.ledger.by_room
+  expect 1490 <= Reading(rig.world.slab).mean_heat() <= 1510
+  _ = rig.measure(:quick)
+  expect taken < 0 and rig.world.slab.ledger.by_room == taken
 }

@@ -7,18 +7,21 @@ import ./plane { InnerSite, center_of, sites_within }
 import ./rules/cell { Cell, Field }
 import ./rules/energy { Cells, magnetic_energy }
 import ./rules/lattice { is_inner, site_count }
+import ./rules/room { gift_to }
 import ./rules/slab { Ledger, Slab }
 import ./specimens { Specimen, has_its_crust }
 
 pub const steps_per_second = 60
 const instants_per_step = 8
 const steps_per_flaw = 4
+const room_seconds = 5
 
 pub type World {
   pub readonly slab: Slab,
   pub readonly magnet: Magnet = Magnet {},
   pub readonly coil: Coil = 0,
   pub readonly steps: Size = 0,
+  pub readonly room_steps_left: Size = 0,
   pub readonly hand: Controls = Controls {},
   rng: Rng,
   is_touched: Bool = false,
@@ -38,18 +41,23 @@ spec fn feels_coil(cells: Cells, coil: Coil, except: [InnerSite]) -> Bool {
 
 pub fn World.new(specimen: Specimen, seed: u32) -> World {
   claim result.slab.ledger == Ledger { opening: energy_of(result.slab) }
-  claim result.magnet.lowered == 0 and result.coil == 0
+  claim result.magnet.lowered == 0 and result.coil == 0 and result.room_steps_left == 0
 
   World { slab: specimen.cut(seed), rng: random.stream(seed, 1) }
 }
+
+pub fn World.is_room_at_work(self) -> Bool { @room_steps_left > 0 }
 
 pub fn World.step(edit self, controls: Controls) {
   spec before = old @slab.ledger
   spec is_field_steady =
     controls.coil == old @coil and old @magnet.lowered == 0 and not controls.is_using(:magnet)
+  spec is_insulated = not controls.calls_room and old @room_steps_left == 0
 
   // Left alone, the slab keeps its energy, wherever the pointer hovers and whatever it holds.
-  claim if is_field_steady and not controls.is_pressed { energy_of(@slab) == energy_of(old @slab) }
+  claim if is_field_steady and is_insulated and not controls.is_pressed {
+    energy_of(@slab) == energy_of(old @slab)
+  }
 
   // Each line of the ledger moves only while its own tool is at work.
   claim @slab.ledger.opening == before.opening
@@ -61,6 +69,11 @@ pub fn World.step(edit self, controls: Controls) {
     or (controls.is_using(:flame) and @slab.ledger.by_warming > before.by_warming)
   claim @slab.ledger.by_cooling == before.by_cooling
     or (controls.is_using(:ice) and @slab.ledger.by_cooling < before.by_cooling)
+
+  // The room trades in the step that calls it and the next 299, with the cells as each step began.
+  claim @room_steps_left == if controls.calls_room { 299 } else { max(old @room_steps_left - 1, 0) }
+  claim @slab.ledger.by_room - before.by_room
+    == if is_insulated { 0 } else { (old @slab.stores).sum(gift_to) }
 
   // The coil's work is its fall, times the slab's lead as it was just before.
   claim if old @magnet.lowered == 0 and not controls.is_using(:magnet) {
@@ -83,7 +96,8 @@ pub fn World.step(edit self, controls: Controls) {
     identical(some(@magnet.at), controls.pointer)
   }
 
-  if controls.is_pressed or controls.coil != 0 { @is_touched = true }
+  if controls.is_pressed or controls.coil != 0 or controls.calls_room { @is_touched = true }
+  @let_room_trade(controls)
   @move_magnet(controls)
   @set_coil(controls.coil)
   @use_brush(controls)
@@ -104,6 +118,13 @@ pub fn lead_of(cells: [Cell]) -> Int {
 
 fn eastward(cell: Cell) -> Int {
   if cell.matter == :iron { cell.heading.x } else { 0 }
+}
+
+fn World.let_room_trade(edit self, controls: Controls) {
+  if controls.calls_room { @room_steps_left = room_seconds * steps_per_second }
+  if not @is_room_at_work() { return }
+  @slab.trade_with_room()
+  @room_steps_left -= 1
 }
 
 fn World.use_brush(edit self, controls: Controls) {

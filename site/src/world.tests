@@ -134,6 +134,30 @@ test "a new slab takes one instant to a step, and eight once it's been touched" 
   }
 }
 
+test "the room trades before any flip or trade, and ends a new slab's slow motion" {
+  var world = World(:steel, 1)
+  world.run(5)
+  var by_hand = copy world.slab
+  by_hand.trade_with_room()
+  for _ in 0..8 { by_hand.flip() }
+  by_hand.trade_heat()
+  world.step(Controls { calls_room: true })
+  expect world.slab == by_hand and world.slab.ledger.by_room < 0
+}
+
+// The flame sees to it that there's always heat to take.
+test "the room trades for 300 steps from its last call" {
+  set_time_limit(2m)
+  flame = Controls { tool: :flame, pointer: middle, is_pressed: true }
+  var world = World(:lodestone, 1)
+  for step in 0..520 {
+    before = copy world.slab.ledger
+    world.step(Controls { ..flame, calls_room: step is 10 | 190 })
+    expect world.slab.ledger.by_warming > before.by_warming
+    expect (world.slab.ledger.by_room < before.by_room) == (10 <= step < 490)
+  }
+}
+
 test "the books balance wherever the pointer goes" (moves: [(i8, i8, Bool, Coil); 3]) {
   var world = World(:pure_iron, 1)
   for (x, y, is_pressed, coil) in moves {
@@ -143,7 +167,15 @@ test "the books balance wherever the pointer goes" (moves: [(i8, i8, Bool, Coil)
 }
 
 // A tool that's held at an offset from the slab's middle, or off the bench, for up to five steps.
-data Gesture { tool: Tool, offset: (i8, i8)?, is_pressed: Bool, coil: Coil?, steps: Steps }
+data Gesture {
+  tool: Tool,
+  offset: (i8, i8)?,
+  is_pressed: Bool,
+  coil: Coil?,
+  calls_room: Bool,
+  steps: Steps,
+}
+
 type Steps = Int where 1 <= it <= 5
 type Gestures = List<Gesture> where it.size <= 8
 
@@ -154,6 +186,9 @@ test "any run of gestures leaves true books and true fields" (
 ) {
   set_time_limit(5m)
   var world = World(specimen, seed), controls = Controls {}, steps_since_stroke = 99
+
+  // The gestures are over long before the room is.
+  var has_called_room = false
   for gesture in gestures {
     controls = Controls {
       tool: gesture.tool,
@@ -162,9 +197,10 @@ test "any run of gestures leaves true books and true fields" (
       coil: gesture.coil else controls.coil,
     }
 
-    for _ in 0..gesture.steps {
+    if gesture.calls_room { has_called_room = true }
+    for k in 0..gesture.steps {
       before = copy world
-      world.step(controls)
+      world.step(Controls { ..controls, calls_room: gesture.calls_room and k == 0 })
       is_acting = controls.is_pressed and controls.pointer is not none
       steps_since_stroke = if is_acting and controls.tool == :magnet {
         0
@@ -172,8 +208,11 @@ test "any run of gestures leaves true books and true fields" (
         steps_since_stroke + 1
       }
 
+      given = if has_called_room { before.slab.stores.sum(plain_gift) } else { 0 }
+      by_room = before.slab.ledger.by_room + given
+      expect world.slab.ledger.by_room == by_room
       if not is_acting and steps_since_stroke > 4 and controls.coil == before.coil {
-        expect world.slab.ledger == before.slab.ledger
+        expect world.slab.ledger == Ledger { ..before.slab.ledger, by_room }
       }
 
       expect world.slab.audit().total() == world.slab.ledger.balance()
@@ -181,6 +220,10 @@ test "any run of gestures leaves true books and true fields" (
       expect_flaws_only_from_tools(before.slab, world.slab, controls)
     }
   }
+}
+
+fn plain_gift(heat: Int) -> Int {
+  if heat > 1500 { -((heat - 1500 + 39) / 40) } else { (1500 - heat + 39) / 40 }
 }
 
 // The world updates only the cells near the magnet, which could leave a stale field behind it.

@@ -30,6 +30,8 @@ pub fn stop() {
 pub fn remove(number: Int) { @kept.remove(number) }
 
 pub fn step(edit rig: Rig, hand: Controls) {
+  proved require not rig.world.is_room_at_work()
+
   if @status == :starting { rig.start_sweep(@speed) }
   match rig.step_sweep(hand) {
     :at(reached) => @status = :at(reached)

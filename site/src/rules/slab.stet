@@ -135,6 +135,7 @@ pub fn Slab.trade_with_room(edit self) {
   claim identical(self, Slab { ..old self, stores: @stores, ledger: @ledger })
   claim @ledger == Ledger { ..old @ledger, by_room: @ledger.by_room }
   claim @ledger.by_room - old @ledger.by_room == @stores.sum() - had.sum()
+  claim @ledger.by_room - old @ledger.by_room == had.sum(gift_to)
 
   for site in 0..site_count {
     units = gift_to(@stores[site])
