@@ -29,7 +29,7 @@ canvas:not(:focus-visible) + #bench-keys { display: none; }
 .warm svg { color: #ff7a3c; }
 .flaw svg { color: #55565e; }
 
-aside { grid-area: 1 / 2 / 3; display: flex; flex-direction: column; gap: 10px; padding: 10px 20px; overflow-y: auto; background: #13161e; border-left: 1px solid var(--rule); font-variant-numeric: tabular-nums; }
+aside { grid-area: 1 / 2 / 3; display: flex; flex-direction: column; gap: 9px; padding: 10px 20px; overflow-y: auto; background: #13161e; border-left: 1px solid var(--rule); font-variant-numeric: tabular-nums; }
 
 .plot { display: grid; grid-template-columns: 1fr auto; gap: 4px 10px; align-items: end; }
 .plot > :is(h2, svg, p) { grid-column: 1 / -1; }
@@ -56,7 +56,7 @@ aside { grid-area: 1 / 2 / 3; display: flex; flex-direction: column; gap: 10px; 
 .sweeper p { width: 100%; margin: 0; font-size: 12px; color: var(--faint); }
 .sweeper .stopped { color: var(--ember); }
 
-.books { display: grid; grid-template-columns: 1fr 1fr; gap: 6px 16px; font-size: 12px; }
+.books { display: grid; grid-template-columns: 1fr 1fr; gap: 6px 16px; font-size: 12px; line-height: 1.25; }
 .books > div, .books dl { display: flex; flex: 1; flex-direction: column; gap: 0; margin: 0; }
 .books dl div { display: flex; justify-content: space-between; white-space: nowrap; }
 .books dt { font: inherit; color: var(--faint); }

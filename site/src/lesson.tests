@@ -145,7 +145,7 @@ test "after iced steel, the lesson shows what it says, and does the same again" 
   expect tab.texts(css("aside [aria-pressed=true]")) == ["Lodestone"]
   expect tab.has_text(css("footer p"), "fresh lodestone") and tab.value("Coil") == "0"
   opening = figures(tab, "put-in")
-  expect opening[1..5] == [0, 0, 0, 0]
+  expect opening[1..6] == [0, 0, 0, 0, 0]
   expect tab.attribute(css(".plot .faded"), "points")?.words().list().size == 1
 
   closing = watch_lesson(tab)

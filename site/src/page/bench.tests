@@ -119,7 +119,7 @@ test "a fresh slab has no orange disc where the last one was iced" {
   look(tab)
   pictures = expect_plain_slab(tab, :lodestone, [one_frame, 500ms - one_frame, 1s, 1s])
   expect count_of(:ember, pictures[0]) == 0
-  expect tab.texts(css("#put-in dd")) == ["15,609,380", "0", "0", "0", "0", "15,609,380"]
+  expect tab.texts(css("#put-in dd")) == ["15,609,380", "0", "0", "0", "0", "0", "15,609,380"]
 }
 
 test "a fresh slab shows all four domain colors after one that was iced all over" {
@@ -188,7 +188,7 @@ test "a last-moment tap on one slab doesn't land on the next" {
   tab = open_small_bench()
   tap(tab, :flame, middle)
   _ = expect_plain_slab(tab, :lodestone, [200ms])
-  expect tab.texts(css("#put-in dd"))[1..5] == ["0", "0", "0", "0"]
+  expect tab.texts(css("#put-in dd"))[1..6] == ["0", "0", "0", "0", "0"]
 }
 
 // Frosts the slab from its left edge to about 17 cells beyond the last of these columns.

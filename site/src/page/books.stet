@@ -11,6 +11,7 @@ pub view Books(ledger: Ledger, audit: Audit, mean_heat: Int) {
         <Line label="Flaws" units={ledger.by_flaws}/>
         <Line label="Flame" units={ledger.by_warming}/>
         <Line label="Ice" units={ledger.by_cooling}/>
+        <Line label="Room" units={ledger.by_room}/>
         <Line label="Total" units={ledger.balance()} is_total={true}/>
       </dl>
     </div>

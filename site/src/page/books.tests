@@ -9,7 +9,7 @@ test "a fresh slab opens fresh books, in which walls turn to heat and the totals
   tab.click("Hard steel")
   wait(500ms)
   first = Specimen.steel.cut(2).audit()
-  expect figures(tab, "put-in") == [first.total(), 0, 0, 0, 0, first.total()]
+  expect figures(tab, "put-in") == [first.total(), 0, 0, 0, 0, 0, first.total()]
   released = figures(tab, "found")[0] - first.as_heat
   expect released > 0
   expect figures(tab, "found")[1..] == [first.in_walls - released, 0, first.total()]
@@ -25,14 +25,15 @@ test "each tool has its own line in the books, even for the quickest tap" {
   tab.pointer_up()
   wait(200ms)
   put_in = figures(tab, "put-in")
-  for other in 1..=4 { expect (put_in[other] != 0) == (other == line) }
+  for other in 1..=5 { expect (put_in[other] != 0) == (other == line) }
   expect put_in[3] >= 0 and put_in[4] <= 0
-  expect put_in[..5].sum() == put_in[5] and figures(tab, "found")[..3].sum() == put_in[5]
+  expect put_in[..6].sum() == put_in[6] and figures(tab, "found")[..3].sum() == put_in[6]
 }
 
 test "each figure has its own label" {
   tab = open_tab("/")
-  expect tab.texts(css("#put-in dt")) == ["At first", "Magnets", "Flaws", "Flame", "Ice", "Total"]
+  expect tab.texts(css("#put-in dt"))
+    == ["At first", "Magnets", "Flaws", "Flame", "Ice", "Room", "Total"]
   expect tab.texts(css("#found dt")) == ["Heat", "In walls", "In field", "Total"]
 }
 

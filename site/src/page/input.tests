@@ -4,10 +4,10 @@ import test_tabs { BrowserTab, css, open_tab, role, wait }
 with test_tabs
 
 const canvas = css("canvas")
-const untouched: List<Text> = ["0", "0", "0", "0"]
+const untouched: List<Text> = ["0", "0", "0", "0", "0"]
 
-// The books' lines for the magnets, the flaws, the flame and the ice.
-fn put_in(tab: BrowserTab) -> List<Text> { tab.texts(css("#put-in dd"))[1..5] }
+// The books' lines for the magnets, the flaws, the flame, the ice and the room.
+fn put_in(tab: BrowserTab) -> List<Text> { tab.texts(css("#put-in dd"))[1..6] }
 
 fn hover_about(tab: BrowserTab) {
   for k in 0..4 {

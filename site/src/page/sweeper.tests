@@ -119,7 +119,7 @@ test "stopped sweeps take no number, and picking a tool or hovering doesn't stop
   wait(3500ms)
   expect tab.is_visible("Stop measuring")
   wait(800ms)
-  expect has_finished(tab, 1) and figures(tab, "put-in")[2..5] == before[2..5]
+  expect has_finished(tab, 1) and figures(tab, "put-in")[2..6] == before[2..6]
 }
 
 // One hand holds the flame on the slab all along, while the other presses the buttons.
