@@ -9,8 +9,9 @@ h2 { margin: 0 0 6px; font-size: 11px; font-weight: 600; letter-spacing: 0.08em;
 
 .stage { display: grid; grid-template: auto minmax(0, 1fr) auto / minmax(0, 1fr); min-height: 0; background: #0d0f16; }
 .stage > header { display: flex; flex-wrap: wrap; gap: 4px 20px; align-items: center; justify-content: space-between; padding: 14px 22px 4px; }
-.stage > footer { display: grid; gap: 10px; justify-items: center; padding: 4px 10px 18px; }
-.stage > footer > p { margin: 0; min-height: 1lh; text-align: center; color: #c9cfdb; }
+.stage > footer { display: flex; flex-wrap: wrap; gap: 10px; align-items: center; justify-content: center; padding: 4px 10px 18px; }
+.stage > footer > p { width: 100%; margin: 0; min-height: 1lh; text-align: center; color: #c9cfdb; }
+.room[aria-pressed="true"] { border-color: var(--ember); color: #0d0f16; background: var(--ember); }
 .bench { position: relative; }
 .bench canvas { position: absolute; inset: 0; width: 100%; height: 100%; touch-action: none; cursor: crosshair; }
 .bench canvas:focus-visible { outline-offset: -2px; }

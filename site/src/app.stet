@@ -6,6 +6,7 @@ import ./page/comparison { Comparison }
 import ./page/input
 import ./page/measuring
 import ./page/plot { Plot }
+import ./page/room
 import ./page/sweeper { Sweeper }
 import ./page/toolbar { Toolbar }
 import ./results { Results }
@@ -32,8 +33,10 @@ claim never uses input.hand_to_lesson except [bench.start_lesson]
 
 live hint = if measuring.setting is some(setting) {
   sweeper.caption_for(setting)
+} else if room.is_at_work {
+  "The room is trading heat with the whole slab, to bring every cell back to 1,500."
 } else if bench.reading?.is_overheated() == true and input.in_effect.tool != :ice {
-  "The slab is too hot to remember much. Cool it with the ice, or take a fresh one."
+  "The slab is too hot to remember much. Press Room heat, cool it with the ice, or take a fresh one."
 } else {
   toolbar.hint_for(input.in_effect.tool)
 }

@@ -156,19 +156,28 @@ test "after iced steel, the lesson shows what it says, and does the same again" 
   wait(10s)
   expect_ready_to_stroke(tab)
 
+  // The room is still at work as it starts again.
+  tab.click("Room heat")
+  wait(2s)
   tab.click("Show me")
   expect figures(tab, "put-in") == opening
   wait(90s)
-  expect tab.is_visible("Show me") and figures(tab, "put-in") == closing
+  expect tab.is_visible("Show me") and figures(tab, "put-in") == closing and closing[5] == 0
 }
 
 // No time passes between these, so a tap may still be on its way to the slab as the lesson starts.
-type Deed = take_slab(Specimen) | use_tool(Tool, is_held: Bool) | swing(Coil) | start_lesson | pause
+type Deed =
+  | take_slab(Specimen)
+  | use_tool(Tool, is_held: Bool)
+  | swing(Coil)
+  | call_room
+  | start_lesson
+  | pause
 
 fn every_deed() -> List<Deed> {
   Specimen.all.map(wanted => Deed.take_slab(wanted))
     + Tool.all.flat_map(tool => [Deed.use_tool(tool, true), :use_tool(tool, false)])
-    + [:swing(40), :swing(-40), :start_lesson, :pause]
+    + [:swing(40), :swing(-40), :call_room, :start_lesson, :pause]
 }
 
 fn carry_out(tab: BrowserTab, deed: Deed) {
@@ -182,6 +191,7 @@ fn carry_out(tab: BrowserTab, deed: Deed) {
       tab.key_up("space")
     }
     :swing(coil) => tab.type("Coil", "{coil}")
+    :call_room => tab.click("Room heat")
     :start_lesson => {
       if tab.is_visible("Stop") { tab.click("Stop") }
       tab.click("Show me")

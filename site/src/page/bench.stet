@@ -13,6 +13,7 @@ import ../sweep { Rig }
 import ../world { World, steps_per_second }
 import ./input
 import ./measuring
+import ./room
 
 const step_seconds = 1.0 / F64(steps_per_second)
 const steps_per_reading = 4
@@ -43,6 +44,7 @@ pub fn start_lesson() {
 fn take_slab(wanted: Specimen, cut_from: u32) {
   input.set_coil(0)
   input.forget_unseen_presses()
+  room.forget()
   @specimen = wanted
   @seed = cut_from
   @slabs_taken += 1
@@ -103,6 +105,7 @@ fn step(edit rig: Rig) {
     measuring.step(edit rig, input.in_effect)
   } else {
     rig.step_by_hand(input.for_next_step())
+    room.follow(rig.world)
   }
 }
 

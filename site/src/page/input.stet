@@ -6,6 +6,7 @@ import ../hysteresis { coil_at }
 import ../lesson
 import ../plane { slab_size }
 import ./measuring
+import ./room
 
 // There's one tool, so whatever presses first has it, and the rest are ignored until it lets go.
 type Holder = mouse | pen(Int) | finger(Int) | space_bar
@@ -126,7 +127,7 @@ task release_on_leaving {
   }
 }
 
-pub fn has_unseen_presses() -> Bool { not @unseen.is_empty() }
+pub fn has_unseen_presses() -> Bool { not @unseen.is_empty() or room.is_called }
 
 pub fn forget_unseen_presses() { @unseen.clear() }
 
@@ -139,6 +140,12 @@ pub fn set_coil(coil: Coil) {
   stop_lesson()
   measuring.stop()
   @coil = coil
+}
+
+pub fn call_room() {
+  stop_lesson()
+  measuring.stop()
+  room.call()
 }
 
 pub fn hand_to_lesson() {
@@ -163,5 +170,5 @@ pub fn for_next_step() -> Controls {
     @lesson_step = if @cue is none { none } else { step + 1 }
   }
 
-  controls
+  Controls { ..controls, calls_room: room.is_called }
 }

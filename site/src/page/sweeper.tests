@@ -42,7 +42,16 @@ test "the slider and the caption follow a sweep, which is slow unless it's told 
   expect figures(tab, "found")[2] == 0
 }
 
-type Interruption = button | mouse | finger | space_bar | slider | coil_off | fresh_slab | lesson
+type Interruption =
+  | button
+  | mouse
+  | finger
+  | space_bar
+  | slider
+  | coil_off
+  | room
+  | fresh_slab
+  | lesson
 
 fn interrupt(tab: BrowserTab, how: Interruption) {
   match how {
@@ -52,6 +61,7 @@ fn interrupt(tab: BrowserTab, how: Interruption) {
     :space_bar => tab.press_in(canvas, "space")
     :slider => tab.type("Coil", "12")
     :coil_off => tab.click("Coil off")
+    :room => tab.click("Room heat")
     :fresh_slab => tab.click("Lodestone")
     :lesson => tab.click("Show me")
   }
@@ -73,6 +83,7 @@ test "each interruption ends the sweep at once, and keeps nothing" {
   expect tab.is_visible(nothing_kept) and coil_of(tab) == coil
   expect (figures(tab, "found")[2] != 0) == (how == :slider)
   expect (figures(tab, "put-in")[3] > 0) == (how is :mouse | :finger | :space_bar)
+  expect (figures(tab, "put-in")[5] != 0) == (how == :room)
 }
 
 test "the coil can be turned off even as a sweep passes through 0" {
@@ -88,7 +99,7 @@ test "the coil can be turned off even as a sweep passes through 0" {
 test "with no sweep to end, the page doesn't say that nothing was kept" {
   set_time_limit(2m)
   tab = open_quick_tab()
-  for how in [Interruption.space_bar, :slider, :coil_off, :fresh_slab, :lesson] {
+  for how in [Interruption.space_bar, :slider, :coil_off, :room, :fresh_slab, :lesson] {
     interrupt(tab, how)
     expect not tab.is_visible(nothing_kept)
   }

@@ -4,6 +4,7 @@ import widgets/shortcuts { Command, Listener }
 import widgets/tooltips { Tooltips }
 import ../controls { Tool }
 import ./input
+import ./room
 
 var listener = Listener()
 live commands = Tool.all.map(tool => Command { id: tool, label: tool.label, keys: key_for(tool) })
@@ -45,6 +46,9 @@ pub view Toolbar(caption: Str) {
         </button>
       }
     </div>
+    <button class="room" aria-pressed={room.is_at_work} on.click={input.call_room()}>
+      <Icon name={icons.thermometer}/>"Room heat"
+    </button>
     <Tooltips/>
   </footer>
 }

@@ -1,0 +1,161 @@
+import test_tabs { BrowserTab, css, open_tab, role, wait }
+import ../looking { figures }
+
+with test_tabs
+
+const canvas = css("canvas")
+
+// The lines of "Energy put in".
+data PutIn { at_first: Int, magnets: Int, flaws: Int, flame: Int, ice: Int, room: Int, total: Int }
+
+fn put_in(tab: BrowserTab) -> PutIn {
+  [at_first, magnets, flaws, flame, ice, room, total] =
+    figures(tab, "put-in") else panic("the books have seven lines")
+  PutIn { at_first, magnets, flaws, flame, ice, room, total }
+}
+
+fn mean_heat(tab: BrowserTab) -> Int { (figures(tab, "found")[0] + 5120) / 10_240 }
+
+fn is_shown_at_work(tab: BrowserTab) -> Bool {
+  is_lit = tab.attribute("Room heat", "aria-pressed") == "true"
+  expect tab.has_text(css("footer p"), "The room is trading heat") == is_lit
+  is_lit
+}
+
+// With fewer frames than this, the world falls behind the clock.
+fn open_slow_tab() -> BrowserTab {
+  tab = open_tab("/")
+  tab.set_frame_rate(20)
+  tab
+}
+
+// Carries a tool to and fro over the whole slab, and lets go as soon as the mean heat is in range.
+fn scrub(tab: BrowserTab, tool: Str, least: Int, most: Int) {
+  tab.click(role(:button, tool))
+  tab.focus(canvas)
+  for _ in 0..20 { tab.press("left") }
+  for _ in 0..12 { tab.press("up") }
+  tab.key_down("space")
+  var moves = 0
+  while not (least <= mean_heat(tab) <= most) {
+    row = moves / 44
+    across = if row % 2 == 0 { "right" } else { "left" }
+    onward = if row / 6 % 2 == 0 { "down" } else { "up" }
+    tab.press(if moves % 44 < 40 { across } else { onward })
+    wait(50ms)
+    moves += 1
+  }
+
+  tab.key_up("space")
+  wait(200ms)
+  expect least <= mean_heat(tab) <= most
+}
+
+fn hold_flame(tab: BrowserTab) {
+  tab.click(role(:button, "Flame"))
+  tab.focus(canvas)
+  tab.key_down("space")
+}
+
+test "the room cools a slab that's too hot, as the advice says, and then leaves it alone" {
+  set_time_limit(8m)
+  tab = open_slow_tab()
+  scrub(tab, "Flame", 5000, 5200)
+  expect tab.has_text(css("footer p"), "too hot") and tab.has_text(css("footer p"), "Room heat")
+  expect not is_shown_at_work(tab)
+  before = put_in(tab)
+  tab.click("Room heat")
+  always(
+    () => tab.is_visible("0 units unaccounted for"),
+    () => {
+      expect is_shown_at_work(tab)
+      wait(1s)
+      expect 2200 <= mean_heat(tab) <= 2400
+      wait(4100ms)
+    },
+  )
+
+  after = put_in(tab)
+  expect 1490 <= mean_heat(tab) <= 1510 and -39_000_000 <= after.room <= -35_000_000
+  expect after == PutIn { ..before, room: after.room, total: before.total + after.room }
+  wait(10s)
+  expect put_in(tab) == after and tab.has_text(css("footer p"), "Hold to add heat")
+}
+
+test "the room thaws iced steel, and neither the ice nor the flame gets the credit" {
+  set_time_limit(8m)
+  tab = open_slow_tab()
+  tab.click("Hard steel")
+  scrub(tab, "Ice", 650, 700)
+  ice = put_in(tab).ice
+  tab.click("Room heat")
+  wait(5s)
+  after = put_in(tab)
+  expect 1490 <= mean_heat(tab) <= 1510 and 8_000_000 <= after.room <= 8_900_000
+  expect after.ice == ice and after.flame == 0
+}
+
+test "a second press starts the five seconds again, and the flame burns all the while" {
+  set_time_limit(4m)
+  tab = open_slow_tab()
+  tab.click("Room heat")
+  wait(3s)
+  tab.click("Room heat")
+  hold_flame(tab)
+  for tenths in 1..=80 {
+    before = put_in(tab)
+    wait(100ms)
+    after = put_in(tab)
+    expect after.flame > before.flame
+
+    // The books are read every fourth step, so they may show the last of it a moment late.
+    if tenths <= 50 { expect after.room < before.room }
+    if tenths > 51 { expect after.room == before.room }
+    if tenths != 50 { expect is_shown_at_work(tab) == (tenths < 50) }
+  }
+}
+
+test "the room can be called by mouse, finger or keyboard, and leaves the coil as it is" {
+  set_time_limit(2m)
+  how = each("mouse", "finger", "enter", "space")
+  tab = open_slow_tab()
+  tab.type("Coil", "25")
+  match how {
+    "mouse" => tab.click("Room heat")
+    "finger" => tab.tap("Room heat")
+    else => tab.press_in("Room heat", how)
+  }
+
+  wait(300ms)
+  before = put_in(tab)
+  expect before.room < 0 and tab.value("Coil") == "25"
+  tab.type("Coil", "-25")
+  wait(300ms)
+  expect put_in(tab).magnets > before.magnets and is_shown_at_work(tab)
+}
+
+test "a fresh slab or the lesson ends the room's work, even before it has begun" {
+  set_time_limit(8m)
+  (button, time) = (each("Pure iron", "Show me"), each(0s, 2s))
+  tab = open_slow_tab()
+  hold_flame(tab)
+  wait(1s)
+  tab.key_up("space")
+  tab.click("Room heat")
+  wait(time)
+  tab.click(button)
+  always(() => put_in(tab).room == 0 and not is_shown_at_work(tab), () => wait(10s))
+}
+
+test "the room stops the lesson near the end of its flame, and cools the lesson's slab" {
+  set_time_limit(8m)
+  tab = open_slow_tab()
+  tab.click("Show me")
+  wait(63s)
+  expect tab.has_text(css("footer p"), "A flame gives") and mean_heat(tab) > 4000
+  at_first = put_in(tab).at_first
+  tab.click("Room heat")
+  expect tab.is_visible("Show me") and is_shown_at_work(tab)
+  wait(5s)
+  expect put_in(tab).at_first == at_first and 1490 <= mean_heat(tab) <= 1510
+}
