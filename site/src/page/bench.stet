@@ -101,7 +101,8 @@ task play {
 // A tap that came just before "Measure" reaches the slab first, and the room finishes its work. Any
 // later press ends the sweep.
 fn step(edit rig: Rig) {
-  if measuring.is_sweeping and not input.has_unseen_presses() and not rig.world.is_room_at_work() {
+  is_busy = input.has_unseen_presses() or room.is_called or rig.world.is_room_at_work()
+  if measuring.is_sweeping and not is_busy {
     measuring.step(edit rig, input.in_effect)
   } else {
     rig.step_by_hand(input.for_next_step())

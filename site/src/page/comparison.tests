@@ -203,3 +203,24 @@ test "the lesson hides the loops and leaves the rows, until Measure stops it" {
   iron = lesson.specimen.cut(lesson.seed).cells.count(cell => cell.matter == :iron)
   expect (area_of(points_of(tab, 2)) * F64(iron) - number_in(cells[7])).abs() < 800.0
 }
+
+test "room heat lets a slab be measured again at the same temperature, and leaves it a magnet" {
+  set_time_limit(10m)
+  tab = open_slow_tab()
+  tab.click("Lodestone")
+  measure_quickly(tab)
+  first = cells_of(tab, 1)
+  wait(1s)
+  expect 1600 * 10_240 <= figures(tab, "found")[0] <= 1680 * 10_240
+  tab.click("Room heat")
+  wait(10s)
+  expect 1490 * 10_240 <= figures(tab, "found")[0] <= 1510 * 10_240
+  [_, percent, _, _, side] = tab.texts(css(".plot p"))[0].words().list()
+    else panic("the slab isn't magnetized")
+  expect number_in(percent) >= 45.0 and side == "east"
+
+  measure_quickly(tab)
+  second = cells_of(tab, 2)
+  expect cells_of(tab, 1) == first and second[3] == first[3]
+  expect 1500.0 <= number_in(second[4]) <= 1530.0
+}

@@ -127,7 +127,7 @@ task release_on_leaving {
   }
 }
 
-pub fn has_unseen_presses() -> Bool { not @unseen.is_empty() or room.is_called }
+pub fn has_unseen_presses() -> Bool { not @unseen.is_empty() }
 
 pub fn forget_unseen_presses() { @unseen.clear() }
 

@@ -20,6 +20,7 @@ pub fn caption_for(setting: Setting) -> Str {
 // This has its own line, since the caption may have gone to the lesson that ended the sweep.
 live outcome = match measuring.status {
   :unused => "Measure swings the coil for you, and keeps the loop."
+  :starting if measuring.is_waiting => "The sweep will start when the room has finished."
   :starting | :at(_) => "Touching the slab or the coil will end the sweep."
   :stopped => "The sweep was stopped, and nothing was kept."
   :finished => "The sweep finished, as row {measuring.kept.last_number}."

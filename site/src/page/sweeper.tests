@@ -181,3 +181,39 @@ test "a sweep can be set, started and stopped from the keyboard" {
   tab.press_in("Coil", "left")
   expect tab.is_visible(nothing_kept) and coil_of(tab) == 39
 }
+
+const will_start = "The sweep will start when the room has finished."
+
+test "a sweep waits for the room with the coil off, and then has the slab to itself" {
+  set_time_limit(8m)
+  delay = each(0s, 2s)
+  tab = open_quick_tab()
+  tab.type("Coil", "-25")
+  tab.click("Room heat")
+  wait(delay)
+  tab.click("Measure")
+  always(() => tab.is_visible(will_start) and coil_of(tab) == 0, () => wait(4900ms - delay))
+  expect figures(tab, "found")[2] == 0 and tab.has_text(css("footer p"), "The room is trading")
+  expect tab.is_visible("Stop measuring") and tab.is_disabled("Quick")
+
+  wait(300ms)
+  expect coil_of(tab) == 40 and tab.has_text(css("footer p"), "holds at 40")
+  taken = figures(tab, "put-in")[5]
+  wait(10_700ms)
+  expect tab.is_visible("Stop measuring")
+  wait(200ms)
+  expect has_finished(tab, 1) and taken < 0 and figures(tab, "put-in")[5] == taken
+}
+
+test "each interruption ends a sweep that's waiting, and only a new slab ends the room's work" {
+  set_time_limit(8m)
+  how = each(Interruption.all)
+  tab = open_quick_tab()
+  tab.click("Room heat")
+  tab.click("Measure")
+  wait(500ms)
+  interrupt(tab, how)
+  wait(200ms)
+  expect tab.is_visible(nothing_kept) and tab.is_visible("Measure")
+  expect tab.has_text(css("footer p"), "The room is trading") == (how is not :fresh_slab | :lesson)
+}
