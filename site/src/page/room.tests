@@ -134,6 +134,31 @@ test "the room can be called by mouse, finger or keyboard, and leaves the coil a
   expect put_in(tab).magnets > before.magnets and is_shown_at_work(tab)
 }
 
+test "one finger can call the room while another holds the flame" {
+  set_time_limit(2m)
+  tab = open_slow_tab()
+  tab.click(role(:button, "Flame"))
+  tab.finger_down(canvas, 300.0, 250.0)
+  wait(200ms)
+  tab.finger_down("Room heat", 10.0, 10.0, finger: 2)
+  tab.finger_up(finger: 2)
+  wait(200ms)
+  before = put_in(tab)
+  wait(200ms)
+  expect put_in(tab).room < before.room and put_in(tab).flame > before.flame
+}
+
+test "a finger that slides over the button, or off it, doesn't call the room" {
+  set_time_limit(2m)
+  (from, to) = each((canvas, "Room heat"), ("Room heat", canvas))
+  tab = open_slow_tab()
+  tab.finger_down(from, 10.0, 10.0)
+  tab.finger_move(to, 20.0, 20.0)
+  tab.finger_up()
+  wait(200ms)
+  expect put_in(tab).room == 0 and not is_shown_at_work(tab)
+}
+
 test "a fresh slab or the lesson ends the room's work, even before it has begun" {
   set_time_limit(8m)
   (button, time) = (each("Pure iron", "Show me"), each(0s, 2s))

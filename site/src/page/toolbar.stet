@@ -46,7 +46,13 @@ pub view Toolbar(caption: Str) {
         </button>
       }
     </div>
-    <button class="room" aria-pressed={room.is_at_work} on.click={input.call_room()}>
+    // A browser makes no click of a tap while another finger is holding a tool.
+    <button
+      class="room"
+      aria-pressed={room.is_at_work}
+      on.click={input.call_room()}
+      on.pointerup={if event.touch { input.call_room() }}
+    >
       <Icon name={icons.thermometer}/>"Room heat"
     </button>
     <Tooltips/>
