@@ -247,6 +247,21 @@ test "a flame glows in the middle of an iced slab, whose corners stay frosted" {
   }
 }
 
+test "iron glows as the room thaws it, and is left with neither frost nor glow" {
+  set_time_limit(15m)
+  tab = open_bench()
+  frost(tab, [37])
+  look(tab)
+  iced = vec2(37, 40)
+  expect is_frosted(tab, iced)
+  tab.click("Room heat")
+  look(tab, time: 1200ms)
+  expect count_of(:ember, colors_along(tab, iced - 8, iced + 8, 20)) > 8
+  look(tab, time: 4s)
+  expect not is_frosted(tab, iced)
+    and count_of(:ember, colors_along(tab, iced - 8, iced + 8, 20)) == 0
+}
+
 test "the lesson's first frame has none of the last slab's frost" {
   set_time_limit(15m)
   tab = open_bench()
