@@ -79,6 +79,7 @@ FAULTS = {
     ],
     ("page/sweeper.tests", "each interruption"): [
         ("a sweep ignores a press", "page/input.stet", "measuring.stop()\n  @holder", "@holder"),
+        ("a sweep ignores the room", "page/input.stet", "measuring.stop()\n  room", "room"),
         ("a sweep ignores the slider", "page/input.stet", "measuring.stop()\n  @coil", "@coil"),
         ("a sweep restores the coil", "page/input.stet", "  set_coil(0)", "  stop_lesson()"),
     ],
@@ -86,7 +87,14 @@ FAULTS = {
         ("a sweep keeps a tool held", "page/input.stet", "@holder = none\n  set_coil", "set_coil"),
     ],
     ("page/sweeper.tests", "just before a sweep"): [
-        ("a sweep puts off a tap", "page/bench.stet", " and not input.has_unseen_presses()", ""),
+        ("a sweep puts off a tap", "page/bench.stet", "input.has_unseen_presses() or ", ""),
+    ],
+    ("page/sweeper.tests", "waits for the room"): [
+        ("the coil is on for the room", "page/measuring.stet", "{ none } else", "{ 0 } else"),
+        ("a sweep puts off the room", "page/bench.stet", " or room.is_called", ""),
+    ],
+    ("page/room.tests", "even before it has begun"): [
+        ("the room follows a new slab", "page/bench.stet", "room.forget()", "_ = room.is_called"),
     ],
 }
 
@@ -110,7 +118,8 @@ def verdict(tests, title, file, right, wrong):
     output = run.stdout + run.stderr
     if run.returncode == 0:
         return "MISSED"
-    return "caught" if ': failed: "' in output and "| expect " in output else f"BROKEN:\n{output}"
+    is_refuted = "| expect " in output or "`always` is false" in output
+    return "caught" if ': failed: "' in output and is_refuted else f"BROKEN:\n{output}"
 
 
 def main():
