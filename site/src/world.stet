@@ -102,6 +102,7 @@ pub fn World.step(edit self, controls: Controls) {
   @set_coil(controls.coil)
   @use_brush(controls)
   @pass_time()
+  prove energy_of(@slab) == @slab.ledger.balance() and energy_of(old @slab) == before.balance()
   @hand = controls
 }
 
@@ -121,6 +122,10 @@ fn eastward(cell: Cell) -> Int {
 }
 
 fn World.let_room_trade(edit self, controls: Controls) {
+  claim @slab.cells == old @slab.cells
+  claim @slab.ledger == Ledger { ..old @slab.ledger, by_room: @slab.ledger.by_room }
+  claim controls.calls_room or old @room_steps_left > 0 or identical(self, old self)
+
   if controls.calls_room { @room_steps_left = room_seconds * steps_per_second }
   if not @is_room_at_work() { return }
   @slab.trade_with_room()
@@ -128,6 +133,8 @@ fn World.let_room_trade(edit self, controls: Controls) {
 }
 
 fn World.use_brush(edit self, controls: Controls) {
+  claim controls.is_using(:flaws) or controls.is_using(:mend) or @slab.cells == old @slab.cells
+
   at = controls.pointer else return
   is_between_flaws = controls.tool == :flaws and @hand.is_pressed and @steps % steps_per_flaw != 0
   if controls.is_pressed and not is_between_flaws {
