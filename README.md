@@ -59,16 +59,18 @@ These must always hold:
 ### What's proved, and what's tested
 These are **proved** of the slab, in site/src/rules, for every call that returns. No other code can change a slab.
 - A wall and a cell in a field have the energies above.
-- Magnetic energy plus heat always equals what the slab began with, plus the whole units that the ledger has for changes of field, flaws, warming and cooling. Flipping and trading heat add nothing to the ledger, and no touch turns a cell.
+- Magnetic energy plus heat always equals what the slab began with, plus the whole units that the ledger has for changes of field, flaws, warming and cooling, and for the room. Flipping and trading heat add nothing to the ledger, and no touch turns a cell.
 - A count of the slab finds that same total, with heat, walls and field each on its own line.
 - A cell flips only if its own store covers the full cost, which is what the flip does to the whole slab's magnetic energy. Its store changes by just that much.
 - Two cells that share a side never flip at the same instant. A frame may show several instants.
 - A flip changes nothing about a cell but its heading and its heat. Flaws and the outermost ring never turn.
+- A trade with the room moves every cell's heat a fortieth of the way to 1,500, rounded up, and never away from it or past it. The ledger's line for the room moves by just what the cells gained, and nothing else changes.
 - Heat spreads only by trades between cells that share a side. Each moves an eighth of their difference, rounded up or down, from the warmer to the cooler. So trading leaves no cell hotter than the hottest was, or colder than the coldest. Trades follow one another within a step.
 
-These are **proved** of every step in world.stet, whatever controls it's given. The compiler checks that nothing else on the page calls a slab's four touches, which set its field and flaws and warm and cool it, that only a new world makes a slab, and that only the function which takes the lesson's slab starts the lesson.
-- Left alone, the slab keeps its total, wherever a tool hovers and however strong a steady coil is.
+These are **proved** of every step in world.stet, whatever controls it's given. The compiler checks that nothing else on the page calls a slab's five touches, which set its field and flaws, warm and cool it, and trade with the room, that only a new world makes a slab, and that only the function which takes the lesson's slab starts the lesson.
+- Left alone, with the room not at work, the slab keeps its total, wherever a tool hovers and however strong a steady coil is.
 - The ledger's lines for flaws, the flame and the ice move only while their own tools are pressed. The flame never takes energy out, and the ice never puts it in.
+- Its line for the room moves only in the step that calls the room and the next 299, which is five seconds from the last call. In each of those it moves by just what the room owes the cells, as the step found them. In a new world it's 0, and the room isn't at work.
 - Its line for magnets moves only as the coil is changed, while the magnet is pressed, and for up to four steps afterward, as it lifts.
 - A stroke begins where the magnet is put down, even if it's still lifting from the last one.
 - No flaw comes or goes unless the tool for flaws or for mending is pressed.
@@ -77,6 +79,7 @@ These are **proved** of every step in world.stet, whatever controls it's given. 
 
 These are **proved** of measuring, in sweep.stet and results.stet. The compiler checks that only the function which steps a sweep adds a row.
 - Each step of a sweep is one ordinary step of the world, with nothing pressed and the coil at the sweep's setting.
+- A sweep never starts while the room is at work, and the room gives and takes nothing during one, even in its hold.
 - A sweep gives a result only after the hold and all 160 settings, in order and on one slab. Any other step of that slab ends it.
 - Its work is exactly its loop's area, counted in cells, and exactly what the books' Magnets gained after the hold. No other line of the ledger moved meanwhile. Its heat gained is what the slab's heat gained.
 - A remanence or a coercive field is never below 0.
@@ -84,23 +87,25 @@ These are **proved** of measuring, in sweep.stet and results.stet. The compiler 
 
 The proofs stop there. They don't say that the page passes on what the person really did, or shows what the slab really is, and a slab whose cells never flipped would satisfy those above. These are **only tested**:
 - The page reports a press only while the main button, a finger or Space is down, and never runs two presses together. Whichever presses first has the tool until it lets go. Leaving the window lets go too, as does opening the browser's menu with the mouse. If a mouse's release is lost some other way, its next move lets go.
-- The coil's slider, a sweep, the lesson and the keys count as the pointer.
+- The coil's slider, "Room heat", a sweep, the lesson and the keys count as the pointer.
+- A press of "Room heat" reaches the world once, and only the slab that it was meant for. It works by mouse, finger or keyboard, even while another finger holds a tool. The button, the caption and the books show the room's work, and a hot or frozen slab ends within the owner's ranges.
+- The room trades before any flip or trade in its step.
 - Magnetic energy counts each wall once, out to the edges, and each pair of neighbors trades once in a step. Both are compared with plain versions on random slabs.
 - Each cell feels the field of the magnet and the coil as they are now, and flaws come and go only within reach of the right tool. Generated gestures try every tool on every specimen.
 - Cells do flip, walls snag on flaws, heat spreads evenly, and a stroke magnetizes and warms the slab.
 - What was done to an earlier slab never shows in the picture of a fresh one. The tests compare it with the same slab on a page that has drawn no other.
-- Heat that a slab really gains, from a stroke, a jumping wall or the flame, glows.
+- Heat that a slab really gains, from a stroke, a jumping wall, the flame or the room, glows.
 - Ice never makes iron that's at room heat glow. Generated icings try the shaders' formulas on the CPU, and one is checked in the picture.
 - The lesson shows what each caption says, and plays the same whatever was on the bench before it. The figure under the plot is at least 60% while the slab is "still a magnet", and under 25% when the flame lifts. At the end, and ten seconds later, it's under 40%, three headings or more each have a tenth of the cells that can flip, and the mean heat is within 150 units of room heat.
-- Domains, needles, walls, flaws, filings and tools are drawn where they are, at a sample of places. `slow/plant_faults.py` shows that these tests, the pointer's and the sweep's can fail, by planting 33 faults in turn. It takes about five minutes, so run it by hand when you change them.
+- Domains, needles, walls, flaws, filings and tools are drawn where they are, at a sample of places. `slow/plant_faults.py` shows that these tests, the pointer's, the sweep's and the room's can fail, by planting 37 faults in turn. It takes about five minutes, so run it by hand when you change them.
 - How long a sweep's settings last, and its flaws, mean heat, remanence and coercive field. They're compared with plain versions, and with the owner's ranges for each specimen.
-- What ends a sweep and what doesn't, where that leaves the coil, and what the page says.
+- What ends a sweep and what doesn't, where that leaves the coil, and what the page says. A sweep that waits for the room keeps the coil off, and starts when the room has finished.
 - The table and the plot show each row's own figures, loop and color. Six rows fit a window of 1280 by 720, and nothing scrolls sideways on a phone.
 - The figures on the page, the plot, and the fastest stroke.
 
 Any index or sum that the compiler can't prove safe is **checked at run time**, where a failure is a panic and not a wrong figure. Nothing checks the picture's decoration, such as its shadows and the pulses on the coils, and the tests draw only on a software GPU.
 
-The glow is like a thermal camera's. It shows what's warmer than most of the slab, but only as far as that's also above room heat, which is 1,500 units a cell. It also shows what has just warmed, and what's very hot. The magnet's field is simpler than a real one: it points one way, and the arcs around the bar are only a sketch.
+The glow is like a thermal camera's. It shows what's warmer than most of the slab, but only as far as that's also above room heat, which is 1,500 units a cell. It also shows what's very hot, and what has just warmed, so frozen iron glows for a few seconds as the room thaws it. The magnet's field is simpler than a real one: it points one way, and the arcs around the bar are only a sketch.
 
 ## The code
 In site/src, rules/ has the physics in whole numbers, starting from slab.stet. world.stet applies the pointer to it, sweep.stet measures it, draw/ has the shaders, and page/ has the controls and instruments. Whatever one frame leaves for the next belongs in draw/maps.stet's `Afterimage`, which is dropped with its slab.
