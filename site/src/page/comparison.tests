@@ -215,8 +215,8 @@ test "room heat lets a slab be measured again at the same temperature, and leave
   tab.click("Room heat")
   wait(10s)
   expect 1490 * 10_240 <= figures(tab, "found")[0] <= 1510 * 10_240
-  [_, percent, _, _, side] = tab.texts(css(".plot p"))[0].words().list()
-    else panic("the slab isn't magnetized")
+  [_, percent, _, _, side] =
+    tab.texts(css(".plot p"))[0].words().list() else panic("the slab isn't magnetized")
   expect number_in(percent) >= 45.0 and side == "east"
 
   measure_quickly(tab)
