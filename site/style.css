@@ -85,6 +85,11 @@ aside { grid-area: 1 / 2 / 3; display: flex; flex-direction: column; gap: 9px; p
   .comparison { grid-column: 1 / -1; }
 }
 
+/* A second row of buttons would take its height from the slab. */
+@media (max-width: 900px) {
+  .stage > footer button { gap: 4px; padding-inline: 6px; }
+}
+
 @media (max-width: 820px) {
   main { display: block; height: auto; }
   .stage > footer > p { min-height: 2lh; }
