@@ -57,42 +57,42 @@ These must always hold:
 - Measuring changes the slab only by the coil that a person has.
 
 ### What's proved, and what's tested
-These are **proved** of the slab, in site/src/rules, for every call that returns. No other code can change a slab.
+These are **proved** of the slab, in site/src/rules. No other code can change a slab. Its *ledger* is the books' "Energy put in". A *touch* sets its field or its flaws, warms it, cools it, or trades heat with the room.
 - A wall and a cell in a field have the energies above.
-- Magnetic energy plus heat always equals what the slab began with, plus the whole units that the ledger has for changes of field, flaws, warming and cooling, and for the room. Flipping and trading heat add nothing to the ledger, and no touch turns a cell.
-- A count of the slab finds that same total, with heat, walls and field each on its own line.
+- Magnetic energy plus heat always equals what the slab began with, plus the whole units that the ledger has for touches. Flipping and trading heat add nothing to the ledger, and no touch turns a cell.
+- The books' "Energy found", which is counted cell by cell, has that same total, with heat, walls and field each on its own line.
 - A cell flips only if its own store covers the full cost, which is what the flip does to the whole slab's magnetic energy. Its store changes by just that much.
 - Two cells that share a side never flip at the same instant. A frame may show several instants.
 - A flip changes nothing about a cell but its heading and its heat. Flaws and the outermost ring never turn.
 - A trade with the room moves every cell's heat a fortieth of the way to 1,500, rounded up, and never away from it or past it. The ledger's line for the room moves by just what the cells gained, and nothing else changes.
 - Heat spreads only by trades between cells that share a side. Each moves an eighth of their difference, rounded up or down, from the warmer to the cooler. So trading leaves no cell hotter than the hottest was, or colder than the coldest. Trades follow one another within a step.
 
-These are **proved** of every step in world.stet, whatever controls it's given. The compiler checks that nothing else on the page calls a slab's five touches, which set its field and flaws, warm and cool it, and trade with the room, that only a new world makes a slab, and that only the function which takes the lesson's slab starts the lesson.
+These are **proved** of every step in world.stet, whatever controls it's given. A step is a sixtieth of one of the world's seconds. The compiler checks that only a step touches a slab, that only a new world makes one, and that only the function which takes the lesson's slab starts the lesson.
 - Left alone, with the room not at work, the slab keeps its total, wherever a tool hovers and however strong a steady coil is.
 - The ledger's lines for flaws, the flame and the ice move only while their own tools are pressed. The flame never takes energy out, and the ice never puts it in.
-- Its line for the room moves only in the step that calls the room and the next 299, which is five seconds from the last call. In each of those it moves by just what the room owes the cells, as the step found them. In a new world it's 0, and the room isn't at work.
-- Its line for magnets moves only as the coil is changed, while the magnet is pressed, and for up to four steps afterward, as it lifts.
+- The Room line moves only in the 300 steps, or five seconds, from the last press of "Room heat". In each, it moves by just what one trade with the room gives or takes. On a fresh slab it's 0, and the room isn't at work.
+- The Magnets line moves only as the coil is changed, while the magnet is pressed, and for up to four steps afterward, as it lifts.
 - A stroke begins where the magnet is put down, even if it's still lifting from the last one.
 - No flaw comes or goes unless the tool for flaws or for mending is pressed.
 - The outermost ring always runs along the edge, and no tool puts a flaw or a field in it.
-- Once the magnet has lifted, every cell inside that ring is in the coil's field and no other. Changing the coil then takes work equal to its fall, times the cells that can flip and point east less those that point west.
+- Once the magnet has lifted, every cell inside that ring is in the coil's field and no other. The work of changing the coil is then how far its setting falls, times the slab's lead. The lead is how many more of the cells that can flip point east than west.
 
-These are **proved** of measuring, in sweep.stet and results.stet. The compiler checks that only the function which steps a sweep adds a row.
+These are **proved** of measuring, in sweep.stet, hysteresis.stet and results.stet. The compiler checks that only the function which steps a sweep adds a row.
 - Each step of a sweep is one ordinary step of the world, with nothing pressed and the coil at the sweep's setting.
 - A sweep never starts while the room is at work, and the room gives and takes nothing during one, even in its hold.
 - A sweep gives a result only after the hold and all 160 settings, in order and on one slab. Any other step of that slab ends it.
 - Its work is exactly its loop's area, counted in cells, and exactly what the books' Magnets gained after the hold. No other line of the ledger moved meanwhile. Its heat gained is what the slab's heat gained.
-- A remanence or a coercive field is never below 0.
-- There are at most six rows, each with a number and an ink of its own. A new row takes the next number, and pushes out only the oldest of six. Removing one leaves the rest. No row ever changes, and no number comes back.
+- A remanence or a coercive field is never below 0, since one that works out negative is given as 0. That they're right, and whether the slab reversed, is only tested.
+- There are at most six rows, each with a number and a color of its own. A new row takes the next number, and pushes out only the oldest of six. Removing one leaves the rest. Adding and removing never change a row, or bring a number back. That the page keeps the same table through fresh slabs and the lesson is only tested.
 
-The proofs stop there. They don't say that the page passes on what the person really did, or shows what the slab really is, and a slab whose cells never flipped would satisfy those above. These are **only tested**:
+The proofs stop there. They don't say that the page passes on what the person really did, keeps time with the clock, or shows what the slab really is. They would also hold if no cell ever flipped, or if the tools did nothing. These are **only tested**:
 - The page reports a press only while the main button, a finger or Space is down, and never runs two presses together. Whichever presses first has the tool until it lets go. Leaving the window lets go too, as does opening the browser's menu with the mouse. If a mouse's release is lost some other way, its next move lets go.
 - The coil's slider, "Room heat", a sweep, the lesson and the keys count as the pointer.
 - A press of "Room heat" reaches the world once, and only the slab that it was meant for. It works by mouse, finger or keyboard, even while another finger holds a tool. The button, the caption and the books show the room's work, and a hot or frozen slab ends within the owner's ranges.
 - The room trades before any flip or trade in its step.
 - Magnetic energy counts each wall once, out to the edges, and each pair of neighbors trades once in a step. Both are compared with plain versions on random slabs.
 - Each cell feels the field of the magnet and the coil as they are now, and flaws come and go only within reach of the right tool. Generated gestures try every tool on every specimen.
-- Cells do flip, walls snag on flaws, heat spreads evenly, and a stroke magnetizes and warms the slab.
+- Cells do flip, walls snag on flaws, and heat spreads evenly. A stroke magnetizes and warms the slab, the flame heats it, and the ice cools it.
 - What was done to an earlier slab never shows in the picture of a fresh one. The tests compare it with the same slab on a page that has drawn no other.
 - Heat that a slab really gains, from a stroke, a jumping wall, the flame or the room, glows.
 - Ice never makes iron that's at room heat glow. Generated icings try the shaders' formulas on the CPU, and one is checked in the picture.
@@ -103,7 +103,7 @@ The proofs stop there. They don't say that the page passes on what the person re
 - The table and the plot show each row's own figures, loop and color. Six rows fit a window of 1280 by 720, and nothing scrolls sideways on a phone.
 - The figures on the page, the plot, and the fastest stroke.
 
-Any index or sum that the compiler can't prove safe is **checked at run time**, where a failure is a panic and not a wrong figure. Nothing checks the picture's decoration, such as its shadows and the pulses on the coils, and the tests draw only on a software GPU.
+Any index or sum that the compiler can't prove safe is **checked at run time**, where a failure is a panic and not a wrong figure. The proofs don't rule out such a panic. Nothing checks the picture's decoration, such as its shadows and the pulses on the coils, and the tests draw only on a software GPU.
 
 The glow is like a thermal camera's. It shows what's warmer than most of the slab, but only as far as that's also above room heat, which is 1,500 units a cell. It also shows what's very hot, and what has just warmed, so frozen iron glows for a few seconds as the room thaws it. The magnet's field is simpler than a real one: it points one way, and the arcs around the bar are only a sketch.
 
