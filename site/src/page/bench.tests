@@ -2,7 +2,7 @@ import random { Rng }
 import shading { Vec2, vec2 }
 import test_tabs { BrowserTab, TestColor, becomes_true, css, role, wait }
 import ../controls { Tool }
-import ../looking { Hue, colors_along, hue_at, hue_of, look, open_bench, point_at }
+import ../looking { Hue, colors_along, figures, hue_at, hue_of, look, open_bench, point_at }
 import ../plane { slab_size }
 
 with test_tabs
@@ -247,19 +247,66 @@ test "a flame glows in the middle of an iced slab, whose corners stay frosted" {
   }
 }
 
-test "iron glows as the room thaws it, and is left with neither frost nor glow" {
+fn mean_heat(tab: BrowserTab) -> Int { figures(tab, "found")[0] / 10_240 }
+
+// The mean red along a line through the first lodestone's big purple domain, once it's been swung.
+fn red_of_purple_domain(tab: BrowserTab) -> Int {
+  List.filled_by(70, k => tab.color_at(css("canvas"), 200.0 + F64(k) * 3.0, 213.0).r).sum() / 70
+}
+
+test "a warm slab keeps its colors as the room cools it" {
   set_time_limit(15m)
   tab = open_bench()
-  frost(tab, [37])
-  look(tab)
-  iced = vec2(37, 40)
-  expect is_frosted(tab, iced)
+  for _ in 0..8 {
+    for coil in ["40", "-40"] {
+      tab.type("Coil", coil)
+      wait(1s)
+    }
+  }
+
+  tab.click("Coil off")
+  wait(21s)
+
+  // A few long frames let the picture forget the swings, which it has only now been shown.
+  tab.set_frame_rate(1)
+  look(tab, time: 8s)
+  tab.set_frame_rate(15)
+  look(tab, time: 1500ms)
+  before = red_of_purple_domain(tab)
+  expect 2550 <= mean_heat(tab) <= 2610 and 80 <= before <= 100
   tab.click("Room heat")
-  look(tab, time: 1200ms)
-  expect count_of(:ember, colors_along(tab, iced - 8, iced + 8, 20)) > 8
-  look(tab, time: 4s)
-  expect not is_frosted(tab, iced)
-    and count_of(:ember, colors_along(tab, iced - 8, iced + 8, 20)) == 0
+  for frame in 1..=15 {
+    look(tab, time: 67ms)
+    expect red_of_purple_domain(tab) <= before + 15
+    if frame == 4 { expect 2240 <= mean_heat(tab) <= 2340 }
+  }
+}
+
+// How many of 200 places within 20 cells of the middle glow. A jumping wall may light a few.
+fn embers_near_middle(tab: BrowserTab) -> Int {
+  rows = List.filled_by(10, k => middle + vec2(0, F32(k) * 4 - 18))
+  count_of(:ember, rows.flat_map(at => colors_along(tab, at - vec2(20, 0), at + vec2(20, 0), 20)))
+}
+
+test "frost just fades as the room thaws it, on a patch or all over" {
+  set_time_limit(15m)
+  tab = open_bench()
+  if each(false, true) {
+    while mean_heat(tab) > 720 { looking.ice_all_over(tab) }
+  } else {
+    hold(tab, :ice, middle, 2s)
+  }
+
+  tab.hover(css("h1"))
+  look(tab, time: 1s)
+  expect is_frosted(tab, middle)
+  tab.click("Room heat")
+  for _ in 0..5 {
+    look(tab, time: 500ms)
+    expect embers_near_middle(tab) <= 2
+  }
+
+  expect not is_frosted(tab, middle)
 }
 
 test "the lesson's first frame has none of the last slab's frost" {
