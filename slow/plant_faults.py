@@ -28,7 +28,7 @@ FAULTS = {
         ("the coils stay dark", "draw/scene.stet", "F32(world.coil)", "F32(world.coil * 0)"),
     ],
     ("app.tests", "its own mark"): [
-        ("ice leaves no frost", "draw/iron.stet", "smoothstep(1350, 600", "smoothstep(135, 60"),
+        ("ice leaves no frost", "draw/glow.stet", "smoothstep(1350, 600", "smoothstep(135, 60"),
     ],
     ("draw/scene.tests", "straight wall"): [
         ("domains are a cell east", "draw/iron.stet", "domains, at)", "domains, at - vec2(1, 0))"),
@@ -46,8 +46,8 @@ FAULTS = {
     ("page/bench.tests", "didn't reach"): [
         ("ice makes the rest glow", "draw/maps.stet", "/ 2], room_heat)", "/ 2], room_heat * 0)"),
     ],
-    ("draw/iron.tests", "iron glows"): [
-        ("red heat doesn't glow", "draw/iron.stet", "(1 - red_heat)", "(1 - red_heat * 0)"),
+    ("draw/glow.tests", "iron glows"): [
+        ("red heat doesn't glow", "draw/glow.stet", "(1 - red_heat)", "(1 - red_heat * 0)"),
     ],
     ("draw/scene.tests", "ring shows"): [
         ("rings are too small", "draw/cursor.stet", "hand.tool.radius", "hand.tool.radius - 1"),

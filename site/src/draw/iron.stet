@@ -1,7 +1,8 @@
 // The face of the slab: its domains, needles, walls, flaws and heat.
 import shading {
-  Rgb, Rgba, Vec2, abs, exp, floor, gray, noise, rgb, saturate, smoothstep, srgb, vec2, white,
+  Rgb, Rgba, Vec2, abs, floor, gray, noise, rgb, saturate, smoothstep, srgb, vec2, white,
 }
+import ./glow { frost_of, glow_of }
 import ./maps { Maps, smooth_at }
 import ./shapes { coverage, seen_along }
 
@@ -14,8 +15,8 @@ const north_color = srgb(0x5fb4e0)
 pub fn color_at(maps: Maps, at: Vec2, pixel_size: F32) -> Rgb {
   shares = smooth_at(maps.domains, at)
   warmth = smooth_at(maps.warmth, at)
-  frost = smoothstep(1350, 600, warmth.r)
-  glow = glow_of(warmth) * (1 - frost)
+  frost = frost_of(warmth.r)
+  glow = glow_of(warmth)
   tint = tint_of(shares).mix(rgb(1.1, 1.4, 1.7), frost * (0.3 + noise(at * 0.9) * 0.3))
   ember = ember_color(glow)
 
@@ -62,14 +63,6 @@ fn needle_at(maps: Maps, at: Vec2, pixel_size: F32) -> F32 {
 
   // Needles that are only a pixel or two long would shimmer, so they fade to their average.
   shading.mix(coverage(max(sides, notch), pixel_size), 0.25, smoothstep(0.2, 0.4, pixel_size))
-}
-
-// From 0 to 1. Like a thermal camera, this picks out what's warmer than both the room and the rest
-// of the slab, or has just warmed. Iron that's hot enough to forget its heading always glows.
-pub fn glow_of(warmth: Rgba) -> F32 {
-  streak = 1 - exp(-max(max(warmth.g, 0) * 0.5 + max(warmth.b, 0) * 2.2 - 10, 0) / 70)
-  red_heat = smoothstep(2400, 4600, warmth.r) * 0.55 + smoothstep(4000, 9000, warmth.r) * 0.45
-  1 - (1 - streak * 0.72) * (1 - red_heat)
 }
 
 fn ember_color(glow: F32) -> Rgb {

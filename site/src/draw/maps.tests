@@ -3,7 +3,7 @@ import random
 import ../brushes
 import ../rules/cell { Cell }
 import ../rules/heat { Stores }
-import ./iron { glow_of }
+import ./glow { glow_of }
 
 fn slab_with(stores: Stores) -> Slab {
   Slab(List.filled(site_count, Cell { heading: :east }), stores, 1)
