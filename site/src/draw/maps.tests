@@ -1,5 +1,5 @@
 // These work out each cell's glow as the shaders do, but on the CPU, where many slabs can be tried.
-import random
+import random { Rng }
 import ../brushes
 import ../rules/cell { Cell }
 import ../rules/heat { Stores }
@@ -55,4 +55,33 @@ test "steady iron glows only as far as it's above both most of the slab and room
     expected = glow_of(rgba(F32(heat), F32(excess), 0, 0))
     expect (glow_of(warmth[k * band_size]) - expected).abs() < 0.001
   }
+}
+
+fn scattered_slab(hottest: Int, edit rng: Rng) -> Slab {
+  slab_with(List.filled_by(site_count, _ => rng.below(hottest + 1)))
+}
+
+// Each cell has a past of its own: it had one heat, and a second ago it jumped to another. Only the
+// room acts after that, and a frame may follow any number of its trades.
+test "whatever heat a cell has and had, it only dims while the room works on it" {
+  set_time_limit(5m)
+  var rng = random.new(1), warmth = List.filled(site_count, transparent)
+  hottest = each(1400, 2400, 4000, 9000, 20_000)
+  draw_frame(edit warmth, scattered_slab(hottest, edit rng))
+  var slab = scattered_slab(hottest, edit rng)
+  for _ in 0..15 { draw_frame(edit warmth, slab) }
+
+  var dimmest = warmth.map(glow_of)
+  expect dimmest.count(glow => glow > 0.2) > 1000
+  for _ in 0..150 {
+    trades = rng.below(steps_per_frame + 1)
+    for _ in 0..trades { slab.trade_with_room() }
+    draw_frame(edit warmth, slab)
+    for site, glow in warmth.map(glow_of) {
+      expect glow < dimmest[site] + 0.002
+      dimmest[site] = min(dimmest[site], glow)
+    }
+  }
+
+  expect dimmest.all(glow => glow == 0)
 }
