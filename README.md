@@ -37,6 +37,7 @@ The owner hasn't said how the room and a sweep should meet. Nothing but the swee
 These must always hold:
 - Every unit that the room gives or takes is on its own line of the books, which moves at no other time.
 - The room changes only heat, and never takes a cell's heat away from 1,500 or past it.
+- The room's trade never makes iron glow, or glow more. Frost just fades, and hot iron only dims.
 
 ### Measuring
 A sweep holds the coil at 40 for three seconds, takes it by ones down to -40 and back, and turns it off. Each of those 160 settings lasts a fifth of a second at "Slow", or a twentieth at "Quick", in the world's time. A reading ends the hold and each setting. It's the cells that point east less those that point west, as a share of those that can flip, or 0 if none can.
@@ -94,7 +95,8 @@ The proofs stop there. They don't say that the page passes on what the person re
 - Each cell feels the field of the magnet and the coil as they are now, and flaws come and go only within reach of the right tool. Generated gestures try every tool on every specimen.
 - Cells do flip, walls snag on flaws, and heat spreads evenly. A stroke magnetizes and warms the slab, the flame heats it, and the ice cools it.
 - What was done to an earlier slab never shows in the picture of a fresh one. The tests compare it with the same slab on a page that has drawn no other.
-- Heat that a slab really gains, from a stroke, a jumping wall, the flame or the room, glows.
+- Heat that a slab gains from a stroke, a jumping wall or the flame glows, even while the room is at work.
+- The room makes no cell glow more, whatever its heat is and was. The shaders' formulas are tried cell by cell on the CPU, and a warm slab and two iced ones are checked in the picture.
 - Ice never makes iron that's at room heat glow. Generated icings try the shaders' formulas on the CPU, and one is checked in the picture.
 - The lesson shows what each caption says, and plays the same whatever was on the bench before it. The figure under the plot is at least 60% while the slab is "still a magnet", and under 25% when the flame lifts. At the end, and ten seconds later, it's under 40%, three headings or more each have a tenth of the cells that can flip, and the mean heat is within 150 units of room heat.
 - Domains, needles, walls, flaws, filings and tools are drawn where they are, at a sample of places. `slow/plant_faults.py` shows that these tests, the pointer's, the sweep's and the room's can fail, by planting 37 faults in turn. It takes about five minutes, so run it by hand when you change them.
@@ -105,7 +107,7 @@ The proofs stop there. They don't say that the page passes on what the person re
 
 Any index or sum that the compiler can't prove safe is **checked at run time**, where a failure is a panic and not a wrong figure. The proofs don't rule out such a panic. Nothing checks the picture's decoration, such as its shadows and the pulses on the coils, and the tests draw only on a software GPU.
 
-The glow is like a thermal camera's. It shows what's warmer than most of the slab, but only as far as that's also above room heat, which is 1,500 units a cell. It also shows what's very hot, and what has just warmed, so frozen iron glows for a few seconds as the room thaws it. The magnet's field is simpler than a real one: it points one way, and the arcs around the bar are only a sketch.
+The glow is like a thermal camera's. It shows what's warmer than most of the slab, but only as far as that's also above room heat, which is 1,500 units a cell. It also shows what's very hot, and what has just been warmed by anything but the room. Frost hides a glow, and the room doesn't uncover it. The magnet's field is simpler than a real one: it points one way, and the arcs around the bar are only a sketch.
 
 ## The code
 In site/src, rules/ has the physics in whole numbers, starting from slab.stet. world.stet applies the pointer to it, sweep.stet measures it, draw/ has the shaders, and page/ has the controls and instruments. Whatever one frame leaves for the next belongs in draw/maps.stet's `Afterimage`, which is dropped with its slab.

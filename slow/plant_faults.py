@@ -22,7 +22,7 @@ FAULTS = {
         ("south has west's color", "draw/iron.stet", "south_color * votes", "west_color * votes"),
     ],
     ("app.tests", "glowing trail"): [
-        ("new heat doesn't glow", "draw/maps.stet", "now - earlier, earlier", "0, earlier"),
+        ("new heat doesn't glow", "draw/maps.stet", "usual, now - earlier,", "usual, 0,"),
     ],
     ("app.tests", "coils light up"): [
         ("the coils stay dark", "draw/scene.stet", "F32(world.coil)", "F32(world.coil * 0)"),
@@ -41,7 +41,7 @@ FAULTS = {
     ("draw/scene.tests", "warmer than the rest"): [
         ("the glow is misplaced", "draw/iron.stet", "warmth, at)", "warmth, at + vec2(4, 0))"),
         ("a warm patch doesn't glow", "draw/maps.stet", "now - usual", "usual - usual"),
-        ("the whole slab glows", "draw/maps.stet", "usual_heat(slab),", "usual_heat(slab) / 2,"),
+        ("the whole slab glows", "draw/maps.stet", "heat(world.slab),", "heat(world.slab) / 2,"),
     ],
     ("page/bench.tests", "didn't reach"): [
         ("ice makes the rest glow", "draw/maps.stet", "/ 2], room_heat)", "/ 2], room_heat * 0)"),

@@ -22,6 +22,7 @@ pub type World {
   pub readonly coil: Coil = 0,
   pub readonly steps: Size = 0,
   pub readonly room_steps_left: Size = 0,
+  pub readonly room_trades: Size = 0,
   pub readonly hand: Controls = Controls {},
   rng: Rng,
   is_touched: Bool = false,
@@ -72,6 +73,7 @@ pub fn World.step(edit self, controls: Controls) {
 
   // The room trades in the step that calls it and the next 299, with the cells as each step began.
   claim @room_steps_left == if controls.calls_room { 299 } else { max(old @room_steps_left - 1, 0) }
+  claim @room_trades - old @room_trades == if is_insulated { 0 } else { 1 }
   claim @slab.ledger.by_room - before.by_room
     == if is_insulated { 0 } else { (old @slab.stores).sum(gift_to) }
 
@@ -130,6 +132,7 @@ fn World.let_room_trade(edit self, controls: Controls) {
   if not @is_room_at_work() { return }
   @slab.trade_with_room()
   @room_steps_left -= 1
+  @room_trades += 1
 }
 
 fn World.use_brush(edit self, controls: Controls) {

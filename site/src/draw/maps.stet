@@ -6,8 +6,10 @@ import shading { Rgba, Vec2, rgba, transparent, vec2 }
 import ../plane { slab_size }
 import ../rules/cell { Heading, Matter }
 import ../rules/lattice { columns, rows, site_count }
-import ../rules/room { room_heat }
+import ../rules/room { gift_to, room_heat }
 import ../rules/slab { Slab }
+import ../world { World }
+import ./glow { rise_after_thaw }
 
 pub data Maps {
   // How much a cell has lately pointed east, south, west and north.
@@ -44,13 +46,19 @@ fn Trail.advance(edit self, draw: fn(edit RenderPass, Texture)) -> Texture {
 }
 
 // `seconds` is the time since the last frame.
-pub fn Maps.new(edit frame: Frame, edit afterimage: Afterimage, slab: Slab, seconds: F32) -> Maps {
-  cells = gpu.Buffer.of(List.filled_by(site_count, site => pack(slab, site)))
+pub fn Maps.new(
+  edit frame: Frame,
+  edit afterimage: Afterimage,
+  world: World,
+  seconds: F32,
+) -> Maps {
+  cells = gpu.Buffer.of(List.filled_by(site_count, site => pack(world.slab, site)))
   headings = follow_headings(edit afterimage.headings, cells, easing(seconds, 0.07))
   heat = follow_heat(
     edit afterimage.heat,
     cells,
-    usual_heat(slab),
+    usual_heat(world.slab),
+    u32(world.room_trades),
     easing(seconds, 0.1),
     easing(seconds, 0.8),
   )
@@ -119,22 +127,48 @@ fn follow_heat(
   edit trail: Trail,
   cells: gpu.Buffer<u32>,
   usual: F32,
+  room_trades: u32,
   quick: F32,
   slow: F32,
 ) -> Texture {
   trail.advance((edit pass, last) => {
     pass.fill_with_alpha(:replace, pixel => {
       before = last.load(pixel.column(), pixel.row())
-      next_warmth(before, cell_under(pixel, cells).heat(), usual, quick, slow)
+      next_warmth(before, cell_under(pixel, cells).heat(), usual, room_trades, quick, slow)
     })
   })
 }
 
-// Alpha is the heat of a moment ago. It changes too slowly for a 16-bit float to follow.
-fn next_warmth(before: Rgba, heat: F32, usual: F32, quick: F32, slow: F32) -> Rgba {
-  if before == transparent { return rgba(heat, 0, 0, heat) }
-  (now, earlier) = (shading.mix(before.r, heat, quick), shading.mix(before.a, heat, slow))
-  rgba(now, now - usual, now - earlier, earlier)
+// The heat that's remembered goes through the same trades with the room as the cell has, so they
+// never look like warming. Alpha counts them. The rise fades too slowly for a 16-bit float to
+// follow.
+fn next_warmth(
+  before: Rgba,
+  heat: F32,
+  usual: F32,
+  room_trades: u32,
+  quick: F32,
+  slow: F32,
+) -> Rgba {
+  if before == transparent { return rgba(heat, 0, 0, F32(room_trades)) }
+  var now = before.r, earlier = before.r - before.b
+  for _ in before.a.to_int_clamped(0, room_trades)..room_trades {
+    traded = after_room_trade(now)
+
+    // Nor may the room uncover a rise that frost was hiding.
+    earlier = max(after_room_trade(earlier), traded - rise_after_thaw(now - earlier, now, traded))
+    now = traded
+  }
+
+  now = shading.mix(now, heat, quick)
+  earlier = shading.mix(earlier, heat, slow)
+  rgba(now, now - usual, now - earlier, F32(room_trades))
+}
+
+// A heat between two whole numbers stays between what they become.
+fn after_room_trade(heat: F32) -> F32 {
+  below = heat.to_int_clamped(0, most_heat_drawn)
+  heat + shading.mix(F32(gift_to(below)), F32(gift_to(below + 1)), heat - F32(below))
 }
 
 fn blur(edit frame: Frame, map: Texture) -> Texture {

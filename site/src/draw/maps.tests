@@ -11,11 +11,11 @@ fn slab_with(stores: Stores) -> Slab {
 
 const steps_per_frame = 4
 
-fn draw_frame(edit warmth: List<Rgba>, slab: Slab) {
+fn draw_frame(edit warmth: List<Rgba>, slab: Slab, room_trades: u32 = 0) {
   seconds = F32(steps_per_frame) / 60
   (usual, quick, slow) = (usual_heat(slab), easing(seconds, 0.1), easing(seconds, 0.8))
   for site, heat in slab.stores {
-    warmth[site] = next_warmth(warmth[site], F32(heat), usual, quick, slow)
+    warmth[site] = next_warmth(warmth[site], F32(heat), usual, room_trades, quick, slow)
   }
 }
 
@@ -71,12 +71,15 @@ test "whatever heat a cell has and had, it only dims while the room works on it"
   var slab = scattered_slab(hottest, edit rng)
   for _ in 0..15 { draw_frame(edit warmth, slab) }
 
-  var dimmest = warmth.map(glow_of)
+  var dimmest = warmth.map(glow_of), room_trades: u32 = 0
   expect dimmest.count(glow => glow > 0.2) > 1000
   for _ in 0..150 {
-    trades = rng.below(steps_per_frame + 1)
-    for _ in 0..trades { slab.trade_with_room() }
-    draw_frame(edit warmth, slab)
+    for _ in 0..rng.below(steps_per_frame + 1) {
+      slab.trade_with_room()
+      room_trades += 1
+    }
+
+    draw_frame(edit warmth, slab, room_trades: room_trades)
     for site, glow in warmth.map(glow_of) {
       expect glow < dimmest[site] + 0.002
       dimmest[site] = min(dimmest[site], glow)
@@ -84,4 +87,19 @@ test "whatever heat a cell has and had, it only dims while the room works on it"
   }
 
   expect dimmest.all(glow => glow == 0)
+}
+
+// The heat is about what a stroke leaves, and the slab is past its frost by the time that it comes.
+test "heat that iron gains while the room is at work glows, whether the slab is warm or cold" {
+  set_time_limit(5m)
+  (heat, frames) = each((1500, 0), (2300, 0), (2300, 10), (5000, 30), (1300, 0), (700, 15))
+  var slab = slab_with(List.filled(site_count, heat)), warmth = List.filled(site_count, transparent)
+  draw_frame(edit warmth, slab)
+  for frame in 0..frames + 3 {
+    if frame == frames { slab.warm(0, 100) }
+    for _ in 0..steps_per_frame { slab.trade_with_room() }
+    draw_frame(edit warmth, slab, room_trades: u32((frame + 1) * steps_per_frame))
+  }
+
+  expect glow_of(warmth[0]) > 0.5 and glow_of(warmth[1]) == 0
 }

@@ -24,7 +24,7 @@ pub fn draw(
   var frame = Frame.new(canvas)
   camera = plane.camera(F32(frame.width) / F32(frame.height))
   pixel_size = camera.size.y / F32(frame.height)
-  maps = Maps(edit frame, edit afterimage, world.slab, seconds)
+  maps = Maps(edit frame, edit afterimage, world, seconds)
   time = F32(world.steps % 100_000) / F32(steps_per_second)
   magnet = world.magnet
   blocks = gpu.Buffer.of(filings.blocks_of(world.slab))

@@ -278,7 +278,9 @@ test "a warm slab keeps its colors as the room cools it" {
   for frame in 1..=15 {
     look(tab, time: 67ms)
     expect red_of_purple_domain(tab) <= before + 15
-    if frame == 4 { expect 2240 <= mean_heat(tab) <= 2340 }
+
+    // The books are read every fourth step, so this is what they show after a quarter of a second.
+    if frame == 3 { expect 2240 <= mean_heat(tab) <= 2340 }
   }
 }
 
@@ -301,12 +303,31 @@ test "frost just fades as the room thaws it, on a patch or all over" {
   look(tab, time: 1s)
   expect is_frosted(tab, middle)
   tab.click("Room heat")
-  for _ in 0..5 {
-    look(tab, time: 500ms)
+  for time in [1s, 1500ms] {
+    look(tab, time: time)
     expect embers_near_middle(tab) <= 2
   }
 
-  expect not is_frosted(tab, middle)
+  expect not is_frosted(tab, middle) and count_of(:purple, picture_of(tab)) > 3
+}
+
+test "the flame and a stroke still glow while the room is at work" {
+  set_time_limit(15m)
+  tab = open_small_bench()
+  tool = each(Tool.flame, Tool.magnet)
+  tab.click(role(:button, tool.label))
+  look(tab)
+  tab.click("Room heat")
+  tab.set_gpu_drawing(true)
+  if tool == :flame {
+    hold(tab, :flame, middle, 1s)
+    expect count_of(:ember, colors_along(tab, middle - 6, middle + 6, 20)) > 16
+  } else {
+    looking.stroke(tab, vec2(10, 22), vec2(118, 22))
+    expect count_of(:ember, colors_along(tab, vec2(40, 22), vec2(90, 22), 20)) > 8
+  }
+
+  expect figures(tab, "put-in")[5] < 0
 }
 
 test "the lesson's first frame has none of the last slab's frost" {
