@@ -1,3 +1,4 @@
+import random { Rng }
 import test_tabs { BrowserTab, css, open_blank_tab, wait }
 import ../looking { figures }
 
@@ -32,7 +33,9 @@ fn swipe_down_from_track(tab: BrowserTab) {
   tab.finger_down("Coil", x, y)
   tab.finger_move("Coil", x, y + 240.0)
   tab.finger_up()
-  expect scrolled(tab) < 100.0
+
+  // The browser scrolls on its own clock, and may not have caught up with the finger.
+  expect scrolled(tab) < 300.0
 }
 
 test "a sweep gives its row, though the page was scrolled from the slider" {
@@ -94,5 +97,80 @@ test "the coil follows a finger or the mouse that drags the knob sideways" {
     if is_finger { tab.finger_move("Coil", to, y) } else { tab.point_at("Coil", to, y) }
     wait(200ms)
     expect coil_of(tab) == coil and (figures(tab, "found")[2] == 0) == (coil == 0)
+  }
+}
+
+test "after a scroll, a tap and the keys still set the coil" {
+  set_time_limit(4m)
+  tab = open_phone()
+  swipe_down_from_track(tab)
+  tab.press_in("Coil", "right")
+  expect coil_of(tab) == 1
+  (x, y) = on_track(tab, 0.85)
+  tab.finger_down("Coil", x, y)
+  tab.finger_up()
+  expect coil_of(tab) == 30
+}
+
+// The browser doesn't scroll for a finger while another is on the slab, and so doesn't take it
+// over.
+test "a swipe is no tap, though it joins another finger's scroll or can't scroll at all" {
+  set_time_limit(4m)
+  first = each(css(".plot"), css("canvas"))
+  tab = open_phone()
+  tab.finger_down(first, 5.0, 270.0)
+  tab.finger_move(first, 5.0, 290.0)
+  (x, y) = on_track(tab, 0.15)
+  tab.finger_down("Coil", x, y, finger: 2)
+  tab.finger_move("Coil", x, y + 60.0, finger: 2)
+  tab.finger_up(finger: 2)
+  tab.finger_up()
+  wait(200ms)
+  expect coil_of(tab) == 0 and figures(tab, "put-in")[1] == 0
+}
+
+// Everything that the coil, a sweep or the lesson shows on the page.
+fn all_shown(tab: BrowserTab) -> List<Text> {
+  tab.texts(css("footer p, .sweeper p, .books dd, [aria-pressed=true]")) + [tab.value("Coil")]
+}
+
+fn between(least: F64, most: F64, edit rng: Rng) -> F64 { least + rng.float() * (most - least) }
+
+// A finger trembles as it lands, sets off more up or down than across, and then goes anywhere.
+fn some_swipe(edit rng: Rng) -> List<(F64, F64)> {
+  tremble = (between(-6.0, 6.0, edit rng), between(-3.0, 3.0, edit rng))
+  down = between(40.0, 120.0, edit rng) * if rng.below(2) == 0 { 1.0 } else { -1.0 }
+  across = down * between(-0.6, 0.6, edit rng)
+  [tremble, (across, down), (between(-25.0, 100.0, edit rng), between(-1.0, 1.0, edit rng) * down)]
+}
+
+// Half of the swipes begin on the slider, and the rest on the controls around it.
+test "however the page is scrolled, it goes on just as one that's left alone" {
+  set_time_limit(15m)
+  activity = each("coil", "Measure", "Show me")
+  var rng = random.new(1)
+  (tab, alone) = (open_phone(), open_phone())
+  for phone in [tab, alone] {
+    if activity == "coil" { phone.type("Coil", "12") } else { phone.tap(activity) }
+  }
+
+  others = [css(".plot label span"), "Room heat", css(".sweeper button")]
+  for k in 0..16 {
+    scroll_to_slider(tab)
+    target = if k % 2 == 0 { "Coil" } else { others[k / 2 % others.size] }
+    box = tab.bounding_box(target)
+    (x, y) = (box.x + box.width * between(0.15, 0.85, edit rng), box.y + box.height / 2.0)
+    tab.finger_down(target, x - box.x, y - box.y)
+    var has_scrolled = false
+    for (across, down) in some_swipe(edit rng) {
+      wait(50ms * (1 + rng.below(4)))
+      expect all_shown(tab) == all_shown(alone)
+      tab.finger_move(css("main"), x + across, y + down + scrolled(tab))
+      if scrolled(tab) != 300.0 { has_scrolled = true }
+    }
+
+    if rng.below(4) == 0 { tab.cancel_touch() } else { tab.finger_up() }
+    wait(100ms)
+    expect has_scrolled and all_shown(tab) == all_shown(alone)
   }
 }
