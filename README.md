@@ -25,6 +25,8 @@ The owner has settled these:
 - A slab isn't kept. A reload, a specimen's button or "Show me" discards it, and nothing asks first.
 - Heat may cross several cells in a step.
 
+Scrolling the page from the coil's slider must never change the coil, a sweep or the lesson. So a finger or a pen that lands on the slider does nothing until it shows what it means. A tap sets the coil as it lifts. Once it has moved over 15 pixels, it's dragging the knob if it went sideways, and only scrolling if it went more up or down.
+
 ### Room heat
 For five of the world's seconds after "Room heat" is pressed, the room trades heat with every cell, flaws and outermost ring included. Each step begins by moving a cell's heat a fortieth of the way to 1,500, rounded up to a whole unit. Then the slab is insulated again. The books' Room line is what the room has given less what it has taken.
 
@@ -88,6 +90,7 @@ These are **proved** of measuring, in sweep.stet, hysteresis.stet and results.st
 
 The proofs stop there. They don't say that the page passes on what the person really did, keeps time with the clock, or shows what the slab really is. They would also hold if no cell ever flipped, or if the tools did nothing. These are **only tested**:
 - The page reports a press only while the main button, a finger or Space is down, and never runs two presses together. Whichever presses first has the tool until it lets go. Leaving the window lets go too, as does opening the browser's menu with the mouse. If a mouse's release is lost some other way, its next move lets go.
+- A swipe up or down from the slider, or from the controls around it, leaves the page just as one that nobody touched. A tap, a sideways drag, the mouse and the keys set the coil. The fingers are Chromium's emulated ones, and no test uses a pen.
 - The coil's slider, "Room heat", a sweep, the lesson and the keys count as the pointer.
 - A press of "Room heat" reaches the world once, and only the slab that it was meant for. It works by mouse, finger or keyboard, even while another finger holds a tool. The button, the caption and the books show the room's work, and a hot or frozen slab ends within the owner's ranges.
 - The room trades before any flip or trade in its step.

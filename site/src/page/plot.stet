@@ -1,9 +1,9 @@
 // Magnetization against field. A slab that remembers comes back by a different path, in a loop.
-import ../controls { strongest_coil }
 import ../readings { Response }
 import ../results { Row }
 import ./input
 import ./measuring
+import ./slider { Slider }
 
 // The newest part of the path is drawn brighter.
 const fresh_points = 140
@@ -59,14 +59,7 @@ pub view Plot(points: List<Response>, now: Response, rows: List<Row>) {
     <p>{describe(now)}</p>
     <label>
       <span>"Swing the coil to and fro to trace a loop"</span>
-      <input
-        type="range"
-        aria-label="Coil"
-        min={-strongest_coil}
-        max={strongest_coil}
-        value={input.in_effect.coil}
-        on.input={input.set_coil(value)}
-      />
+      <Slider/>
     </label>
     // It has to be able to end a sweep that's passing through 0.
     <button
