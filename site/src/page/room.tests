@@ -57,11 +57,13 @@ fn hold_flame(tab: BrowserTab) {
   tab.key_down("space")
 }
 
-test "the room cools a slab that's too hot, as the advice says, and then leaves it alone" {
+test "the room cools a slab that's hot, as the advice says, and then leaves it alone" {
   set_time_limit(8m)
   tab = open_slow_tab()
   scrub(tab, "Flame", 5000, 5200)
-  expect tab.has_text(css("footer p"), "too hot") and tab.has_text(css("footer p"), "Room heat")
+  expect tab.is_visible(
+    "The slab is hot, and easier to demagnetize. Press Room heat, ice it, or take a fresh one."
+  )
   expect not is_shown_at_work(tab)
   before = put_in(tab)
   tab.click("Room heat")
