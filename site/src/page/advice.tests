@@ -1,6 +1,7 @@
 // What the caption says of a slab that's hot.
 import test_tabs { BrowserTab, css, open_tab, role, wait }
 import ../looking { figures }
+import ../specimens { Specimen }
 
 with test_tabs
 
@@ -31,4 +32,30 @@ test "steel that the coil has warmed past 2,700 is said to be easier to demagnet
     == "The slab is hot, and easier to demagnetize. Press Room heat, ice it, or take a fresh one."
   tab.click(role(:button, "Ice"))
   expect caption_of(tab).starts_with("Hold to take heat away.")
+}
+
+// Measures the slab, and returns the figure in that column of its row.
+fn measure(tab: BrowserTab, column: Str) -> F64 {
+  tab.click("Measure")
+  wait(11_100ms)
+  cell = tab.texts(css(`.comparison [data-label="` + column + `"]`)).last() else panic("no row")
+  cell.replace("%", "").to_float() else panic("that isn't a number")
+}
+
+// The slab is about as cool as it can be for the caption to show, so a hotter one does better
+// still.
+test "whichever figure the caption says that heat lowers, it has fallen by a fifth" {
+  set_time_limit(15m)
+  specimen = each(Specimen.all)
+  tab = open_with(specimen.label)
+  tab.click("Quick")
+  swing_until_hot(tab)
+  caption = caption_of(tab)
+  (_, column) = [("remember", "Remanence"), ("demagnetize", "Coercive field")].first_where(
+    ((word, _)) => caption.contains(word)
+  ) else panic("no figure would bear out these words")
+  when_hot = measure(tab, column)
+  tab.click("Room heat")
+  wait(5100ms)
+  expect when_hot < measure(tab, column) * 0.8
 }
