@@ -101,6 +101,7 @@ The proofs stop there. They don't say that the page passes on what the person re
 - Heat that a slab gains from a stroke, a jumping wall or the flame glows, even while the room is at work.
 - The room makes no cell glow more, whatever its heat is and was. The shaders' formulas are tried cell by cell on the CPU, and a warm slab and two iced ones are checked in the picture.
 - Ice never makes iron that's at room heat glow. Generated icings try the shaders' formulas on the CPU, and one is checked in the picture.
+- Above a mean heat of 2,700, the caption says that the slab is "easier to demagnetize". Each specimen's coercive field is then at least a fifth lower than at room heat, in a quick sweep.
 - The lesson shows what each caption says, and plays the same whatever was on the bench before it. The figure under the plot is at least 60% while the slab is "still a magnet", and under 25% when the flame lifts. At the end, and ten seconds later, it's under 40%, three headings or more each have a tenth of the cells that can flip, and the mean heat is within 150 units of room heat.
 - Domains, needles, walls, flaws, filings and tools are drawn where they are, at a sample of places. `slow/plant_faults.py` shows that these tests, the pointer's, the sweep's and the room's can fail, by planting 37 faults in turn. It takes about five minutes, so run it by hand when you change them.
 - How long a sweep's settings last, and its flaws, mean heat, remanence and coercive field. They're compared with plain versions, and with the owner's ranges for each specimen.

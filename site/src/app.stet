@@ -36,7 +36,7 @@ live hint = if measuring.setting is some(setting) {
 } else if room.is_at_work {
   "The room is trading heat with the whole slab, to bring every cell back to 1,500."
 } else if bench.reading?.is_overheated() == true and input.in_effect.tool != :ice {
-  "The slab is too hot to remember much. Press Room heat, ice it, or take a fresh one."
+  "The slab is hot, and easier to demagnetize. Press Room heat, ice it, or take a fresh one."
 } else {
   toolbar.hint_for(input.in_effect.tool)
 }

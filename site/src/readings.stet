@@ -16,9 +16,9 @@ pub fn Reading.new(slab: Slab) -> Reading {
 }
 
 // With about this much heat in each cell, walls shake free of their flaws.
-const forgetful_heat = 2700
+const loosening_heat = 2700
 
-pub fn Reading.is_overheated(self) -> Bool { @audit.as_heat > forgetful_heat * site_count }
+pub fn Reading.is_overheated(self) -> Bool { @audit.as_heat > loosening_heat * site_count }
 
 pub fn Reading.mean_heat(self) -> Int { rounded(@audit.as_heat, site_count) }
 
