@@ -2,7 +2,9 @@ import random { Rng }
 import shading { Vec2, vec2 }
 import test_tabs { BrowserTab, TestColor, becomes_true, css, role, wait }
 import ../controls { Tool }
-import ../looking { Hue, colors_along, figures, hue_at, hue_of, look, open_bench, point_at }
+import ../looking {
+  Hue, colors_along, figures, hue_at, hue_of, look, mean_heat, open_bench, point_at,
+}
 import ../plane { slab_size }
 
 with test_tabs
@@ -246,8 +248,6 @@ test "a flame glows in the middle of an iced slab, whose corners stay frosted" {
     expect is_frosted(tab, corner)
   }
 }
-
-fn mean_heat(tab: BrowserTab) -> Int { figures(tab, "found")[0] / 10_240 }
 
 // The mean red along a line through the first lodestone's big purple domain, once it's been swung.
 fn red_of_purple_domain(tab: BrowserTab) -> Int {
