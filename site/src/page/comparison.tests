@@ -1,7 +1,9 @@
 import test_tabs { BoundingBox, BrowserTab, css, open_tab, wait }
 import ../controls { Controls }
 import ../lesson
-import ../looking { figures, ice_all_over }
+import ../hysteresis { Loop }
+import ../looking { figures, ice_all_over, scrub }
+import ../results { Results }
 import ../specimens { Specimen }
 import ../sweep { Measurement, Rig }
 
@@ -124,6 +126,40 @@ test "iced steel's row says that it didn't reverse, and still has its loop" {
   expect points_of(tab, 1).size == 161 and points_of(tab, 1).all(point => point.1 > 0.0)
 }
 
+// The remanence and the coercive field in the row of a loop of 100 cells.
+fn reversal_shown(leads: List<Int>) -> (Text, Text) {
+  var kept = Results()
+  kept.add(Measurement {
+    specimen: :lodestone,
+    speed: :slow,
+    flaws: 0,
+    mean_heat: 0,
+    work: 0,
+    heat_gained: 0,
+    curve: Loop { iron: 100, leads },
+  })
+
+  line = Line(kept.rows[0])
+  (line.remanence, line.coercive_field)
+}
+
+test "a loop that lacks a crossing is partly reversed only if it has been on both sides of zero" {
+  (start, turn, afterward, end, words) = each(
+    (94, 20, -30, 52, "partly reversed"),
+    (94, -30, -30, -10, "partly reversed"),
+    (94, 20, 8, 52, "didn't reverse"),
+    (94, 20, 0, 52, "didn't reverse"),
+    (94, 0, 0, 52, "didn't reverse"),
+    (-5, -90, -90, -10, "didn't reverse"),
+  )
+
+  leads = List.filled(60, start)
+    + List.filled(21, turn)
+    + List.filled(60, afterward)
+    + List.filled(20, end)
+  expect reversal_shown(leads) == (words, words)
+}
+
 fn is_in_window(box: BoundingBox) -> Bool {
   box.x >= 0.0 and box.y >= 0.0 and box.x + box.width <= 1280.0 and box.y + box.height <= 720.0
 }
@@ -160,6 +196,20 @@ test "the table keeps six rows that fit, and a removed one takes its loop with i
   wait(6100ms)
   expect tab.texts(css(".ink")) == ["2", "3", "5", "6", "7", "8"] and all_shown(tab)[..5] == older
   expect_loops_in_their_rows_colors(tab, 6)
+  expect_six_rows_to_fit(tab)
+}
+
+test "six rows of an iced lodestone say that it partly reversed, and they fit" {
+  set_time_limit(20m)
+  tab = open_slow_tab()
+  for place in 1..=6 {
+    scrub(tab, "Ice", 0, 860)
+    measure_quickly(tab)
+    readings = points_of(tab, place).map(point => point.1)
+    expect readings.any(reading => reading > 0.0) and readings.any(reading => reading < 0.0)
+    expect cells_of(tab, place)[5..7] == ["partly reversed", "partly reversed"]
+  }
+
   expect_six_rows_to_fit(tab)
 }
 
