@@ -24,6 +24,14 @@ Line is fields.Fields
 const unreversed = "didn't reverse"
 
 fn Line.new(row: Row) -> Line {
+  // A row never contradicts its loop on the plot.
+  spec curve = row.found.curve
+  spec has_two_sides = curve.iron > 0
+    and (any lead in curve.leads { lead > 0 })
+    and (any lead in curve.leads { lead < 0 })
+  claim (result.remanence == "didn't reverse") == not has_two_sides
+  claim (result.coercive_field == "didn't reverse") == not has_two_sides
+
   found = row.found
   reversal = found.curve.reversal()
   Line {
