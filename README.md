@@ -47,7 +47,7 @@ A sweep holds the coil at 40 for three seconds, takes it by ones down to -40 and
 A finished sweep adds a row to the table, and its loop to the plot in the row's color. The table and its explanations appear with the first row, and take their room from the slab.
 - **Flaws** are a share of the cells inside the outermost ring, and **mean heat** is over all the cells. Both are as the loop began, after the hold.
 - **Remanence** is half of the reading at coil 0 going down less that going up.
-- **Coercive field** is half of the upward crossing less the downward one. The downward crossing is the first setting going down at which the reading passes from above zero to zero or below, and the upward one is its mirror. If either is missing, both figures say "didn't reverse". Neither is ever below 0.
+- **Coercive field** is half of the upward crossing less the downward one. The downward crossing is the first setting going down at which the reading passes from above zero to zero or below, and the upward one is its mirror. Neither figure is ever below 0. If either crossing is missing, both say "partly reversed" if the loop has one reading above zero and another below, and otherwise "didn't reverse".
 - **Work** and **heat gained** are what the books' Magnets and Heat gained over the loop, without the hold or the turning off.
 - The coercive field has one decimal. The other figures are whole, with halves rounded up.
 - The table keeps six rows, and a seventh pushes out the oldest. A number is never reused. Rows outlast fresh slabs and the lesson, which hides their loops while it runs, but not a reload.
@@ -57,6 +57,7 @@ A finished sweep adds a row to the table, and its loop to the plot in the row's 
 These must always hold:
 - A row tells of one whole loop on one slab, which nothing but the sweep touched, and never changes afterward.
 - Its work is exactly what the books gained, and exactly its loop's area, counted in cells.
+- No row says "didn't reverse" if its loop has readings on both sides of zero.
 - Measuring changes the slab only by the coil that a person has.
 
 ### What's proved, and what's tested
@@ -80,12 +81,13 @@ These are **proved** of every step in world.stet, whatever controls it's given. 
 - The outermost ring always runs along the edge, and no tool puts a flaw or a field in it.
 - Once the magnet has lifted, every cell inside that ring is in the coil's field and no other. The work of changing the coil is then how far its setting falls, times the slab's lead. The lead is how many more of the cells that can flip point east than west.
 
-These are **proved** of measuring, in sweep.stet, hysteresis.stet and results.stet. The compiler checks that only the function which steps a sweep adds a row.
+These are **proved** of measuring, in sweep.stet, hysteresis.stet, results.stet and page/comparison.stet. The compiler checks that only the function which steps a sweep adds a row.
 - Each step of a sweep is one ordinary step of the world, with nothing pressed and the coil at the sweep's setting.
 - A sweep never starts while the room is at work, and the room gives and takes nothing during one, even in its hold.
 - A sweep gives a result only after the hold and all 160 settings, in order and on one slab. Any other step of that slab ends it.
 - Its work is exactly its loop's area, counted in cells, and exactly what the books' Magnets gained after the hold. No other line of the ledger moved meanwhile. Its heat gained is what the slab's heat gained.
-- A remanence or a coercive field is never below 0, since one that works out negative is given as 0. That they're right, and whether the slab reversed, is only tested.
+- A remanence or a coercive field is never below 0, since one that works out negative is given as 0. That they're right, and that a loop has both crossings, is only tested.
+- A row's remanence and coercive field say "didn't reverse" just when its loop lacks a reading on one side of zero. That the table draws those words is only tested.
 - There are at most six rows, each with a number and a color of its own. A new row takes the next number, and pushes out only the oldest of six. Removing one leaves the rest. Adding and removing never change a row, or bring a number back. That the page keeps the same table through fresh slabs and the lesson is only tested.
 
 The proofs stop there. They don't say that the page passes on what the person really did, keeps time with the clock, or shows what the slab really is. They would also hold if no cell ever flipped, or if the tools did nothing. These are **only tested**:
@@ -106,7 +108,7 @@ The proofs stop there. They don't say that the page passes on what the person re
 - Domains, needles, walls, flaws, filings and tools are drawn where they are, at a sample of places. `slow/plant_faults.py` shows that these tests, the pointer's, the sweep's and the room's can fail, by planting 37 faults in turn. It takes about five minutes, so run it by hand when you change them.
 - How long a sweep's settings last, and its flaws, mean heat, remanence and coercive field. They're compared with plain versions, and with the owner's ranges for each specimen.
 - What ends a sweep and what doesn't, where that leaves the coil, and what the page says. A sweep that waits for the room keeps the coil off, and starts when the room has finished.
-- The table and the plot show each row's own figures, loop and color. Six rows fit a window of 1280 by 720, and nothing scrolls sideways on a phone.
+- The table and the plot show each row's own figures, loop and color. Six rows fit a window of 1280 by 720, even if they all say "partly reversed", and nothing scrolls sideways on a phone.
 - The figures on the page, the plot, and the fastest stroke.
 
 Any index or sum that the compiler can't prove safe is **checked at run time**, where a failure is a panic and not a wrong figure. The proofs don't rule out such a panic. Nothing checks the picture's decoration, such as its shadows and the pulses on the coils, and the tests draw only on a software GPU.

@@ -41,7 +41,7 @@ pub type Tenths = Decimal(1)
 // The remanence is a percentage.
 pub data Reversal { remanence: Int, coercive_field: Tenths }
 
-// This is none if the slab didn't reverse, on either way.
+// This is none if the loop lacks either crossing.
 pub fn Loop.reversal(self) -> Reversal? {
   claim if result is some(figures) { figures.remanence >= 0 and figures.coercive_field >= 0 }
 
@@ -53,6 +53,11 @@ pub fn Loop.reversal(self) -> Reversal? {
     remanence: max(rounded(gap * 100, 2 * @iron), 0),
     coercive_field: Tenths.units(max(upward - downward, 0) * 5),
   }
+}
+
+// Whether it has one reading above zero and another below.
+pub fn Loop.spans_zero(self) -> Bool {
+  @iron > 0 and @leads.any(lead => lead > 0) and @leads.any(lead => lead < 0)
 }
 
 // The coil where the lead first leaves one side of zero, in the half of the loop after `from`.

@@ -34,7 +34,7 @@ test "a reading of exactly 0 is a crossing, whatever follows" {
   expect measured.reversal() == Reversal { remanence: 89, coercive_field: 16.0 }
 }
 
-test "a slab that misses either crossing didn't reverse" {
+test "a loop that misses either crossing has no figures" {
   expect square_loop(-41, 15, bottom: 1).reversal() is none
   expect square_loop(-18, 41).reversal() is none
   expect square_loop(40, 15).reversal() is none

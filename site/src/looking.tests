@@ -101,25 +101,3 @@ pub fn figures(tab: BrowserTab, list: Str) -> List<Int> {
 }
 
 pub fn mean_heat(tab: BrowserTab) -> Int { (figures(tab, "found")[0] + 5120) / 10_240 }
-
-// Carries a tool to and fro over the whole slab, and lets go as soon as the mean heat is in range.
-pub fn scrub(tab: BrowserTab, tool: Str, least: Int, most: Int) {
-  tab.click(role(:button, tool))
-  tab.focus(css("canvas"))
-  for _ in 0..20 { tab.press("left") }
-  for _ in 0..12 { tab.press("up") }
-  tab.key_down("space")
-  var moves = 0
-  while not (least <= mean_heat(tab) <= most) {
-    row = moves / 44
-    across = if row % 2 == 0 { "right" } else { "left" }
-    onward = if row / 6 % 2 == 0 { "down" } else { "up" }
-    tab.press(if moves % 44 < 40 { across } else { onward })
-    wait(50ms)
-    moves += 1
-  }
-
-  tab.key_up("space")
-  wait(200ms)
-  expect least <= mean_heat(tab) <= most
-}

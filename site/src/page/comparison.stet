@@ -21,8 +21,6 @@ data Line {
 
 Line is fields.Fields
 
-const unreversed = "didn't reverse"
-
 fn Line.new(row: Row) -> Line {
   // A row never contradicts its loop on the plot.
   spec curve = row.found.curve
@@ -34,6 +32,7 @@ fn Line.new(row: Row) -> Line {
 
   found = row.found
   reversal = found.curve.reversal()
+  shortfall = if found.curve.spans_zero() { "partly reversed" } else { "didn't reverse" }
   Line {
     number: row.number,
     ink: row.ink,
@@ -41,8 +40,8 @@ fn Line.new(row: Row) -> Line {
     speed: found.speed.label,
     flaws: "{found.flaws}%",
     mean_heat: found.mean_heat.with_commas(),
-    remanence: reversal.map(figures => "{figures.remanence}%") else unreversed,
-    coercive_field: reversal.map(figures => "{figures.coercive_field}") else unreversed,
+    remanence: reversal.map(figures => "{figures.remanence}%") else shortfall,
+    coercive_field: reversal.map(figures => "{figures.coercive_field}") else shortfall,
     work: found.work.with_commas(),
     heat_gained: found.heat_gained.with_commas(),
   }

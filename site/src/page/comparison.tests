@@ -1,8 +1,9 @@
-import test_tabs { BoundingBox, BrowserTab, css, open_tab, wait }
+import shading { vec2 }
+import test_tabs { BoundingBox, BrowserTab, css, open_tab, role, wait }
 import ../controls { Controls }
 import ../lesson
 import ../hysteresis { Loop }
-import ../looking { figures, ice_all_over, scrub }
+import ../looking { figures, ice_all_over, mean_heat, point_at }
 import ../results { Results }
 import ../specimens { Specimen }
 import ../sweep { Measurement, Rig }
@@ -199,11 +200,24 @@ test "the table keeps six rows that fit, and a removed one takes its loop with i
   expect_six_rows_to_fit(tab)
 }
 
+// Dabs the ice on a grid of places, which reach every cell.
+fn ice_down_to(tab: BrowserTab, heat: Int) {
+  tab.click(role(:button, "Ice"))
+  while mean_heat(tab) > heat {
+    for k in 0..15 {
+      point_at(tab, vec2(F32(10 + k % 5 * 27), F32(10 + k / 5 * 30)))
+      tab.pointer_down()
+      wait(if mean_heat(tab) > heat + 100 { 400ms } else { 50ms })
+      tab.pointer_up()
+    }
+  }
+}
+
 test "six rows of an iced lodestone say that it partly reversed, and they fit" {
   set_time_limit(20m)
   tab = open_slow_tab()
   for place in 1..=6 {
-    scrub(tab, "Ice", 0, 860)
+    ice_down_to(tab, 860)
     measure_quickly(tab)
     readings = points_of(tab, place).map(point => point.1)
     expect readings.any(reading => reading > 0.0) and readings.any(reading => reading < 0.0)

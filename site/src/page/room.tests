@@ -1,5 +1,5 @@
 import test_tabs { BrowserTab, css, open_tab, role, wait }
-import ../looking { figures, mean_heat, scrub }
+import ../looking { figures, mean_heat }
 
 with test_tabs
 
@@ -25,6 +25,28 @@ fn open_slow_tab() -> BrowserTab {
   tab = open_tab("/")
   tab.set_frame_rate(20)
   tab
+}
+
+// Carries a tool to and fro over the whole slab, and lets go as soon as the mean heat is in range.
+fn scrub(tab: BrowserTab, tool: Str, least: Int, most: Int) {
+  tab.click(role(:button, tool))
+  tab.focus(canvas)
+  for _ in 0..20 { tab.press("left") }
+  for _ in 0..12 { tab.press("up") }
+  tab.key_down("space")
+  var moves = 0
+  while not (least <= mean_heat(tab) <= most) {
+    row = moves / 44
+    across = if row % 2 == 0 { "right" } else { "left" }
+    onward = if row / 6 % 2 == 0 { "down" } else { "up" }
+    tab.press(if moves % 44 < 40 { across } else { onward })
+    wait(50ms)
+    moves += 1
+  }
+
+  tab.key_up("space")
+  wait(200ms)
+  expect least <= mean_heat(tab) <= most
 }
 
 fn hold_flame(tab: BrowserTab) {
