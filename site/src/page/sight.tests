@@ -1,0 +1,53 @@
+// What's on the screen as the lesson starts.
+import test_tabs { BoundingBox, BrowserTab, css, open_blank_tab, wait }
+import ../plane { slab_size }
+
+with test_tabs
+
+const caption = css("footer p")
+
+fn open_touch_screen(width: Int, height: Int) -> BrowserTab {
+  tab = open_blank_tab()
+  tab.add_touch_screen()
+  tab.resize(width, height)
+  tab.set_frame_rate(20)
+  tab.visit("/")
+  tab
+}
+
+// The slab is in the middle of the canvas, with some of the bench above and below it.
+fn are_slab_and_caption_in_sight(tab: BrowserTab, height: Int) -> Bool {
+  (canvas, words) = (tab.bounding_box(css("canvas")), tab.bounding_box(caption))
+  shown = plane.camera(F32(canvas.width / canvas.height)).size
+  slab_height = canvas.height * F64(slab_size.y / shown.y)
+  canvas.y + (canvas.height - slab_height) / 2.0 >= 0.0 and words.y + words.height <= F64(height)
+}
+
+// Between them, these move if the page or any part of it scrolls.
+fn landmarks(tab: BrowserTab) -> List<BoundingBox> { tab.bounding_boxes(css("h1, .plot h2")) }
+
+test "Show me brings the slab and its caption into sight, just once" {
+  set_time_limit(4m)
+  (width, height) = each((390, 844), (768, 1024))
+  tab = open_touch_screen(width, height)
+  tab.scroll_by(css("h1"), 0.0, 2000.0)
+  expect not are_slab_and_caption_in_sight(tab, height)
+  tab.tap("Show me")
+  wait(1s)
+  expect are_slab_and_caption_in_sight(tab, height) and tab.has_text(caption, "fresh lodestone")
+
+  tab.scroll_by(caption, 0.0, 2000.0)
+  books = tab.bounding_box(css(".books"))
+  wait(5s)
+  expect tab.bounding_box(css(".books")) == books and tab.has_text(caption, "A stroke turns")
+  expect not are_slab_and_caption_in_sight(tab, height)
+}
+
+test "Show me scrolls nothing on a laptop" {
+  set_time_limit(2m)
+  tab = open_touch_screen(1280, 720)
+  before = landmarks(tab)
+  tab.tap("Show me")
+  wait(1s)
+  expect landmarks(tab) == before and tab.has_text(caption, "fresh lodestone")
+}
