@@ -51,3 +51,43 @@ test "Show me scrolls nothing on a laptop" {
   wait(1s)
   expect landmarks(tab) == before and tab.has_text(caption, "fresh lodestone")
 }
+
+const windows: List<(Int, Int)> = [
+  (320, 568), (390, 844), (568, 320), (667, 375), (768, 1024), (800, 360), (820, 1180), (844, 390),
+  (1000, 500), (1280, 720),
+]
+
+// The keyboard can press the button wherever the page is, and a row gives a wide page more to
+// scroll.
+test "in any window and from anywhere, the lesson starts in sight, and moves the page only for that" {
+  set_time_limit(15m)
+  tab = open_touch_screen(1280, 720)
+  if each(false, true) {
+    tab.click("Quick")
+    tab.click("Measure")
+    wait(11_100ms)
+  }
+
+  var times_in_sight = 0, times_out_of_sight = 0
+  for (width, height) in windows {
+    tab.resize(width, height)
+    for distance in [0.0, 30.0, 65.0, 100.0, 140.0, 400.0, 3000.0] {
+      tab.focus("Show me")
+      tab.scroll_by(css("h1"), 0.0, -3000.0)
+      tab.scroll_by(css("h1"), 0.0, distance)
+      (was_in_sight, before) = (are_slab_and_caption_in_sight(tab, height), landmarks(tab)[0])
+      tab.press("enter")
+      wait(100ms)
+      expect (width, distance, are_slab_and_caption_in_sight(tab, height))
+        == (width, distance, true)
+      if was_in_sight {
+        expect (width, distance, landmarks(tab)[0]) == (width, distance, before)
+      }
+
+      if was_in_sight { times_in_sight += 1 } else { times_out_of_sight += 1 }
+      tab.press("enter")
+    }
+  }
+
+  expect times_in_sight > 20 and times_out_of_sight > 20
+}
