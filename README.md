@@ -13,7 +13,7 @@ A slab of 10,240 tiny magnets, written in Stet and drawn by WebGPU. Each points 
 - **Sprinkle flaws** or mend them, and add or remove heat with the **flame** and the **ice**. The number keys pick a tool.
 - **Press "Room heat"** to bring the whole slab back to 1,500 units a cell, and try it again at the same temperature.
 - **Use the keyboard.** Tab to the slab, move the tool with the arrows, and hold Space to press it.
-- **Press "Show me"** for an 85-second lesson, which works the same tools and goes in the same books. It first takes a fresh lodestone, the same one every time, so a teacher can rehearse. Stopping it leaves its slab on the bench.
+- **Press "Show me"** for an 85-second lesson, which works the same tools and goes in the same books. It first takes a fresh lodestone, the same one every time, so a teacher can rehearse. Unless the whole slab and its caption already show, it scrolls to them, once. Stopping it leaves its slab on the bench.
 - **Take a fresh slab** of pure iron, lodestone or hard steel, which opens fresh books. It's a different slab each time. From its first frame it shows only its own domains, walls and heat.
 
 ## The rules
@@ -105,6 +105,7 @@ The proofs stop there. They don't say that the page passes on what the person re
 - Ice never makes iron that's at room heat glow. Generated icings try the shaders' formulas on the CPU, and one is checked in the picture.
 - Above a mean heat of 2,700, the caption says that the slab is "easier to demagnetize". Each specimen's coercive field is then at least a fifth lower than at room heat, in a quick sweep.
 - The lesson shows what each caption says, and plays the same whatever was on the bench before it. The figure under the plot is at least 60% while the slab is "still a magnet", and under 25% when the flame lifts. At the end, and ten seconds later, it's under 40%, three headings or more each have a tenth of the cells that can flip, and the mean heat is within 150 units of room heat.
+- The lesson starts with the slab and its caption in sight, in ten windows from 320 to 1280 wide, and moves the page only for that.
 - Domains, needles, walls, flaws, filings and tools are drawn where they are, at a sample of places. `slow/plant_faults.py` shows that these tests, the pointer's, the sweep's and the room's can fail, by planting 37 faults in turn. It takes about five minutes, so run it by hand when you change them.
 - How long a sweep's settings last, and its flaws, mean heat, remanence and coercive field. They're compared with plain versions, and with the owner's ranges for each specimen.
 - What ends a sweep and what doesn't, where that leaves the coil, and what the page says. A sweep that waits for the room keeps the coil off, and starts when the room has finished.

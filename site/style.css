@@ -11,6 +11,8 @@ h2 { margin: 0 0 6px; font-size: 11px; font-weight: 600; letter-spacing: 0.08em;
 .stage > header { display: flex; flex-wrap: wrap; gap: 4px 20px; align-items: center; justify-content: space-between; padding: 14px 22px 4px; }
 .stage > footer { display: flex; flex-wrap: wrap; gap: 10px; align-items: center; justify-content: center; padding: 4px 10px 18px; }
 .stage > footer > p { width: 100%; margin: 0; min-height: 1lh; text-align: center; color: #c9cfdb; }
+/* A page scrolls by whole pixels, which could leave a sliver of the caption out of sight. */
+#caption { scroll-margin-bottom: 1px; }
 .room[aria-pressed="true"] { border-color: var(--ember); color: #0d0f16; background: var(--ember); }
 .bench { position: relative; }
 .bench canvas { position: absolute; inset: 0; width: 100%; height: 100%; touch-action: none; cursor: crosshair; }

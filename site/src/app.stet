@@ -46,7 +46,7 @@ live plotted = if input.cue is none { measuring.kept.rows } else { [] }
 
 view Page() {
   <main class="dark" on.keydown={toolbar.hear_key(event)}>
-    <div class="stage">
+    <div class="stage" id="stage">
       <header>
         <h1>"Inside a Lodestone"</h1>
         <Key/>

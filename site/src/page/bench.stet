@@ -2,11 +2,13 @@
 import browser
 import gpu
 import graphics
+import page
 import ../draw/filings { Filing }
 import ../draw/maps { Afterimage }
 import ../draw/scene
 import ../history { History }
 import ../lesson
+import ../plane
 import ../readings { Reading }
 import ../specimens { Specimen }
 import ../sweep { Rig }
@@ -39,6 +41,19 @@ pub fn fetch(wanted: Specimen) {
 pub fn start_lesson() {
   take_slab(lesson.specimen, lesson.seed)
   input.hand_to_lesson()
+  if not are_slab_and_caption_in_sight() {
+    // In a low window, the title and some of the bench make way for the caption.
+    Window.scroll_to("stage")
+    Window.scroll_into_view("caption")
+  }
+}
+
+fn are_slab_and_caption_in_sight() -> Bool {
+  canvas = page.rect(".bench canvas") else panic("the page has a bench")
+  caption = page.rect("#caption") else panic("the page has a caption")
+  camera = plane.camera(F32(canvas.width / canvas.height))
+  slab_top = canvas.y - canvas.height * F64(camera.top_left.y / camera.size.y)
+  slab_top >= 0.0 and caption.y + caption.height <= F64(Window.size().1)
 }
 
 fn take_slab(wanted: Specimen, cut_from: u32) {

@@ -33,7 +33,7 @@ pub table hint_for(tool: Tool) -> Str {
 
 pub view Toolbar(caption: Str) {
   <footer>
-    <p role="status">{caption}</p>
+    <p id="caption" role="status">{caption}</p>
     <div class="segmented" role="group" aria-label="Tools">
       for tool in Tool.all {
         <button
