@@ -24,6 +24,7 @@ The owner has settled these:
 - The plot traces only east and west, which is the coil's line. The figure under it names whichever heading leads most.
 - A slab isn't kept. A reload, a specimen's button or "Show me" discards it, and nothing asks first.
 - Heat may cross several cells in a step.
+- While one finger holds a tool, only "Room heat" has to hear another's tap.
 
 Scrolling the page from the coil's slider must never change the coil, a sweep or the lesson. So a finger or a pen that lands on the slider does nothing until it shows what it means. A tap sets the coil as it lifts. Once it has moved over 15 pixels, it's dragging the knob if it went sideways, and only scrolling if it went more up or down.
 
@@ -32,7 +33,7 @@ For five of the world's seconds after "Room heat" is pressed, the room trades he
 
 It can be pressed at any time, and a second press starts the five seconds again. The button and the caption show that the room is at work, and the tools and the coil go on working. Pressing it stops the lesson, keeping its slab, and ends a new slab's slow motion, as the coil does. Only a fresh slab or "Show me" ends it early.
 
-The owner hasn't said how the room and a sweep should meet. Nothing but the sweep may touch a slab that's being measured, so they never overlap:
+Nothing but the sweep may touch a slab that's being measured, so the owner has settled that the room and a sweep never overlap, in just this way:
 - "Room heat" ends a sweep with no row, as the slider does, even one that's still waiting.
 - If "Measure" is pressed while the room is at work, the sweep waits with the coil off, and the page says so. Its hold begins when the five seconds are up.
 
