@@ -49,7 +49,11 @@ fn hear_release() {
 }
 
 // A browser cancels the pointer as it starts to scroll, so only the touch's end says when that's
-// over.
+// over. A mouse has no such end.
+fn hear_cancel(event: PointerEvent) {
+  if event.touch or event.pen { @gesture = :scrolling }
+}
+
 pub view Slider() {
   <input
     id="coil"
@@ -62,7 +66,7 @@ pub view Slider() {
     on.pointerdown={hear_press(event)}
     on.pointermove={hear_move(event)}
     on.pointerup={hear_release()}
-    on.pointercancel={@gesture = :scrolling}
+    on.pointercancel={hear_cancel(event)}
     on.touchstart={hear_touch()}
     on.touchend={@gesture = :setting}
     on.touchcancel={@gesture = :setting}

@@ -112,6 +112,14 @@ test "after a scroll, a tap and the keys still set the coil" {
   expect coil_of(tab) == 30
 }
 
+test "the keys still set the coil after a mouse's press has been canceled" {
+  set_time_limit(4m)
+  tab = open_phone()
+  tab.fire_event("Coil", "pointercancel")
+  tab.press_in("Coil", "right")
+  expect coil_of(tab) == 1
+}
+
 // The browser doesn't scroll for a finger while another is on the slab, and so doesn't take it
 // over.
 test "a swipe is no tap, though it joins another finger's scroll or can't scroll at all" {
