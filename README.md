@@ -107,7 +107,7 @@ The proofs stop there. They don't say that the page passes on what the person re
 - Above a mean heat of 2,700, the caption says that the slab is "easier to demagnetize". Each specimen's coercive field is then at least a fifth lower than at room heat, in a quick sweep.
 - The lesson shows what each caption says, and plays the same whatever was on the bench before it. The figure under the plot is at least 60% while the slab is "still a magnet", and under 25% when the flame lifts. At the end, and ten seconds later, it's under 40%, three headings or more each have a tenth of the cells that can flip, and the mean heat is within 150 units of room heat.
 - The lesson starts with the slab and its caption in sight, in ten windows from 320 to 1280 wide, and moves the page only for that.
-- Domains, needles, walls, flaws, filings and tools are drawn where they are, at a sample of places. `slow/plant_faults.py` shows that these tests, the pointer's, the sweep's and the room's can fail, by planting 37 faults in turn. It takes about five minutes, so run it by hand when you change them.
+- Domains, needles, walls, flaws, filings and tools are drawn where they are, at a sample of places. `slow/plant_faults.py` shows that these tests, the pointer's, the slider's, the sweep's and the room's can fail, by planting 43 faults in turn. It takes about ten minutes, so run it by hand when you change them.
 - How long a sweep's settings last, and its flaws, mean heat, remanence and coercive field. They're compared with plain versions, and with the owner's ranges for each specimen.
 - What ends a sweep and what doesn't, where that leaves the coil, and what the page says. A sweep that waits for the room keeps the coil off, and starts when the room has finished.
 - The table and the plot show each row's own figures, loop and color. Six rows fit a window of 1280 by 720, even if they all say "partly reversed", and nothing scrolls sideways on a phone.
@@ -120,4 +120,4 @@ The glow is like a thermal camera's. It shows what's warmer than most of the sla
 ## The code
 In site/src, rules/ has the physics in whole numbers, starting from slab.stet. world.stet applies the pointer to it, sweep.stet measures it, draw/ has the shaders, and page/ has the controls and instruments. Whatever one frame leaves for the next belongs in draw/maps.stet's `Afterimage`, which is dropped with its slab.
 
-The page uses Stet's look, icons, shortcuts and tooltips, and extra/data_table for the results. The books don't use that, since they're two short lists with nothing to sort. The page leaves out extra/zoomable, since dragging has to move the tools. The layout is fixed, so it has no extra/panes.
+The page uses Stet's look, icons, shortcuts and tooltips, and extra/data_table for the results. The books don't use that, since they're two short lists with nothing to sort. The page leaves out extra/zoomable, since dragging has to move the tools. The layout is fixed, so it has no extra/panes. The coil has the browser's own slider, since widgets/range_slider is for two thumbs.

@@ -46,6 +46,12 @@ FAULTS = {
     ("page/bench.tests", "didn't reach"): [
         ("ice makes the rest glow", "draw/maps.stet", "/ 2], room_heat)", "/ 2], room_heat * 0)"),
     ],
+    ("draw/maps.tests", "only dims"): [
+        ("the room uncovers a glow", "draw/glow.stet", "clear <= shown", "clear <= shown + 1"),
+    ],
+    ("page/bench.tests", "keeps its colors as"): [
+        ("the room's trades glow", "draw/maps.stet", "(world.room_trades)", "(world.room_trades * 0)"),
+    ],
     ("draw/glow.tests", "iron glows"): [
         ("red heat doesn't glow", "draw/glow.stet", "(1 - red_heat)", "(1 - red_heat * 0)"),
     ],
@@ -95,6 +101,16 @@ FAULTS = {
     ],
     ("page/room.tests", "even before it has begun"): [
         ("the room follows a new slab", "page/bench.stet", "room.forget()", "_ = room.is_called"),
+    ],
+    ("page/slider.tests", "a swipe is no tap"): [
+        ("a joining finger sets the coil", "page/slider.stet", "on.touchstart={hear_touch()}", ""),
+        ("a swipe is a tap", "page/slider.stet", "on.pointermove={hear_move(event)}", ""),
+    ],
+    ("page/slider.tests", "after a scroll"): [
+        ("a scroll never ends", "page/slider.stet", "on.touchend={@gesture = :setting}", ""),
+    ],
+    ("page/sight.tests", "from anywhere"): [
+        ("the lesson always scrolls", "page/bench.stet", "slab_top >= 0.0", "slab_top >= 1e9"),
     ],
 }
 
