@@ -88,7 +88,7 @@ These are **proved** of measuring, in sweep.stet, hysteresis.stet, results.stet 
 - A sweep gives a result only after the hold and all 160 settings, in order and on one slab. Any other step of that slab ends it.
 - Its work is exactly its loop's area, counted in cells, and exactly what the books' Magnets gained after the hold. No other line of the ledger moved meanwhile. Its heat gained is what the slab's heat gained.
 - A remanence or a coercive field is never below 0, since one that works out negative is given as 0. That they're right, and that a loop has both crossings, is only tested.
-- A row's remanence and coercive field say "didn't reverse" just when its loop lacks a reading on one side of zero. That the table draws those words is only tested.
+- A row's remanence and coercive field say "didn't reverse" just when its loop has no reading above zero, or none below. That the table draws those words is only tested.
 - There are at most six rows, each with a number and a color of its own. A new row takes the next number, and pushes out only the oldest of six. Removing one leaves the rest. Adding and removing never change a row, or bring a number back. That the page keeps the same table through fresh slabs and the lesson is only tested.
 
 The proofs stop there. They don't say that the page passes on what the person really did, keeps time with the clock, or shows what the slab really is. They would also hold if no cell ever flipped, or if the tools did nothing. These are **only tested**:
