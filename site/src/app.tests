@@ -1,9 +1,10 @@
 import codec
 import shading { Vec2, vec2 }
 import test_tabs { css, open_tab, wait }
-import ./looking {
-  brightness, color_at, colors_along, hue_at, hue_for, hue_of, look, open_bench, point_at,
+import ./helpers/looking {
+  brightness, color_at, colors_along, hue_at, hue_for, hue_of, look, point_at,
 }
+import ./helpers/opening { open_with_gpu }
 import ./plane { center_of, sites_within }
 import ./rules/cell { Cell, Heading }
 import ./specimens { Specimen }
@@ -24,7 +25,7 @@ fn find_patch(radius: F32, is_wanted: fn(Cell) -> Bool) -> Vec2 {
 
 test "domains, their needles, walls and flaws are drawn where they are" {
   set_time_limit(8m)
-  tab = open_bench()
+  tab = open_with_gpu()
   look(tab)
   for heading in Heading.all {
     at = find_patch(3.5, cell => cell == Cell { heading })
@@ -54,7 +55,7 @@ test "the key gives each heading the hue that the picture does" {
 
 test "the picture comes back after the GPU is lost" {
   set_time_limit(8m)
-  tab = open_bench()
+  tab = open_with_gpu()
   look(tab)
   tab.lose_gpu(missing_for: 1s)
   wait(3s)
@@ -75,7 +76,7 @@ test "without a GPU, the page says what it needs" {
 
 test "the magnet follows a stroke with its white end first, and leaves a glowing trail" {
   set_time_limit(8m)
-  tab = open_bench()
+  tab = open_with_gpu()
   look(tab)
   expect hue_at(tab, vec2(61, 84.6)) == :ember and hue_at(tab, vec2(67, 84.6)) == :white
 
@@ -91,13 +92,13 @@ test "the coils light up, and turn the whole slab" {
   set_time_limit(8m)
 
   // A tab that had drawn the cool slab would show all the heat since then as a sudden rise.
-  idle = open_bench()
+  idle = open_with_gpu()
   look(idle)
   coils = [vec2(-3.6, 40), vec2(131.6, 40)]
   unlit = coils.map(at => brightness(color_at(idle, at)))
   idle.close()
 
-  tab = open_bench()
+  tab = open_with_gpu()
   tab.type("Coil", "-40")
   wait(5s)
   look(tab)
@@ -115,7 +116,7 @@ test "the coils light up, and turn the whole slab" {
 
 test "each tool leaves its own mark where it's held" {
   set_time_limit(8m)
-  tab = open_bench()
+  tab = open_with_gpu()
   tab.click("Pure iron")
   (flawed, burnt, iced) = (vec2(20, 40), vec2(55, 25), vec2(100, 50))
   for (key, at) in [("2", flawed), ("4", burnt), ("5", iced)] {
@@ -139,7 +140,7 @@ test "each tool leaves its own mark where it's held" {
 
 test "the arrow keys carry a tool from the slab's middle, and no farther than its edge" {
   set_time_limit(8m)
-  tab = open_bench()
+  tab = open_with_gpu()
   tab.press("tab")
   tab.press("4")
   for (key, times) in [("up", 20), ("down", 3), ("right", 12), ("left", 2)] {

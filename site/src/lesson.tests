@@ -1,7 +1,7 @@
 import random
 import test_tabs { BrowserTab, css, open_tab, role, wait }
 import ./controls { Coil }
-import ./looking { figures, ice_all_over }
+import ./helpers/looking { figures, ice_all_over }
 import ./readings { Reading }
 import ./rules/cell { Heading }
 import ./rules/lattice { site_count }

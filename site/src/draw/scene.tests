@@ -1,7 +1,8 @@
 // These compare the picture with the slab that it should show, to within a cell.
 import test_tabs { BrowserTab, css, role, wait }
 import ../controls { Controls }
-import ../looking { Hue, brightness, color_at, hue_at, hue_for, look, open_bench, point_at }
+import ../helpers/looking { Hue, brightness, color_at, hue_at, hue_for, look, point_at }
+import ../helpers/opening { open_with_gpu }
 import ../plane { center_of, sites_within }
 import ../rules/cell { Cell }
 import ../rules/lattice { Site, columns }
@@ -36,7 +37,7 @@ fn block_behind(cells: [Cell?], site: Site, back: Int, aside: Int) -> Cell? {
 
 test "each straight wall is a bright line on the side that two domains share" {
   set_time_limit(8m)
-  tab = open_bench()
+  tab = open_with_gpu()
   tab.click("Pure iron")
   wait(2s)
   look(tab, time: glance)
@@ -62,7 +63,7 @@ test "each straight wall is a bright line on the side that two domains share" {
 
 test "each flaw is a gray grain that ends where its cells do" {
   set_time_limit(8m)
-  tab = open_bench()
+  tab = open_with_gpu()
   wait(glance)
   look(tab, time: glance)
   cells = Specimen.lodestone.cut(1).cells
@@ -91,7 +92,7 @@ fn embers_around(tab: BrowserTab, spot: Vec2, distance: F32) -> Int {
 test "a patch that's warmer than the rest glows just there, though it has stopped warming" {
   set_time_limit(8m)
   spot = vec2(50, 46)
-  tab = open_bench()
+  tab = open_with_gpu()
   tab.click("Pure iron")
   tab.click(role(:button, "Flame"))
   point_at(tab, spot)
@@ -105,7 +106,7 @@ test "a patch that's warmer than the rest glows just there, though it has stoppe
 
 test "a tool's ring shows its reach and its kind, and leaves with the pointer" {
   set_time_limit(8m)
-  tab = open_bench()
+  tab = open_with_gpu()
 
   // Each ring is placed to touch the same spot, on the bare bench just above the slab.
   spot = vec2(64, -1)
@@ -123,7 +124,7 @@ test "a tool's ring shows its reach and its kind, and leaves with the pointer" {
 
 test "filings that fell across the slab's side swing round to lie along it once it's a magnet" {
   set_time_limit(8m)
-  tab = open_bench()
+  tab = open_with_gpu()
   tab.type("Coil", "40")
   wait(4s)
   tab.click("Coil off")

@@ -1,6 +1,6 @@
 // What the caption says of a slab that's hot.
 import test_tabs { BrowserTab, css, open_tab, role, wait }
-import ../looking { figures }
+import ../helpers/looking { figures }
 import ../specimens { Specimen }
 
 with test_tabs

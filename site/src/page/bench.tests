@@ -2,22 +2,14 @@ import random { Rng }
 import shading { Vec2, vec2 }
 import test_tabs { BrowserTab, TestColor, becomes_true, css, role, wait }
 import ../controls { Tool }
-import ../looking {
-  Hue, colors_along, figures, hue_at, hue_of, look, mean_heat, open_bench, point_at,
-}
+import ../helpers/looking { Hue, colors_along, figures, hue_at, hue_of, look, mean_heat, point_at }
+import ../helpers/opening { narrow, open_with_gpu }
 import ../plane { slab_size }
 
 with test_tabs
 
 const middle = vec2(64, 40)
 const one_frame = 17ms
-
-// These tests draw many frames, which is quicker in a narrow window.
-fn open_small_bench() -> BrowserTab {
-  tab = open_bench()
-  tab.resize(320, 1400)
-  tab
-}
 
 fn hold(tab: BrowserTab, tool: Tool, at: Vec2, time: Duration) {
   tab.click(role(:button, tool.label))
@@ -46,7 +38,7 @@ fn expect_plain_slab(
   waits: [Duration],
   taken_before: Int = 0,
 ) -> List<Picture> {
-  plain = open_small_bench()
+  plain = open_with_gpu(window: narrow)
   for _ in 0..taken_before { plain.click(wanted.label) }
 
   // A picture also depends on just when the frames fall, so the two tabs run side by side. Drawing
@@ -106,7 +98,7 @@ test "whatever came before it, a fresh slab looks as if it were the first" {
   set_time_limit(40m)
   var rng = random.new(1), deeds = every_deed()
   rng.shuffle(edit deeds)
-  tab = open_small_bench()
+  tab = open_with_gpu(window: narrow)
   for k, deed in deeds {
     carry_out(tab, deed, edit rng)
     _ = expect_plain_slab(tab, Specimen.all[rng.below(3)], [100ms], taken_before: k)
@@ -115,7 +107,7 @@ test "whatever came before it, a fresh slab looks as if it were the first" {
 
 test "a fresh slab has no orange disc where the last one was iced" {
   set_time_limit(15m)
-  tab = open_small_bench()
+  tab = open_with_gpu(window: narrow)
   hold(tab, :ice, middle, 2s)
   wait(1s)
   look(tab)
@@ -126,7 +118,7 @@ test "a fresh slab has no orange disc where the last one was iced" {
 
 test "a fresh slab shows all four domain colors after one that was iced all over" {
   set_time_limit(15m)
-  tab = open_small_bench()
+  tab = open_with_gpu(window: narrow)
   for x in [22, 64, 106] {
     for y in [20, 60] { hold(tab, :ice, vec2(F32(x), F32(y)), 3s) }
   }
@@ -139,7 +131,7 @@ test "a fresh slab shows all four domain colors after one that was iced all over
 
 test "a fresh slab has its own embers where the last one was burnt, and no hot spot" {
   set_time_limit(15m)
-  tab = open_small_bench()
+  tab = open_with_gpu(window: narrow)
   hold(tab, :flame, middle, 10s)
   wait(4s)
   look(tab)
@@ -152,7 +144,7 @@ test "a fresh slab has its own embers where the last one was burnt, and no hot s
 
 test "neither end of a fresh slab blazes after the lesson" {
   set_time_limit(15m)
-  tab = open_small_bench()
+  tab = open_with_gpu(window: narrow)
   tab.click("Show me")
   wait(85s)
   expect becomes_true(5s, () => tab.is_visible("Show me"))
@@ -162,7 +154,7 @@ test "neither end of a fresh slab blazes after the lesson" {
 
 test "a fresh slab has none of the green that the coil left on the last one" {
   set_time_limit(15m)
-  tab = open_small_bench()
+  tab = open_with_gpu(window: narrow)
   tab.type("Coil", "40")
   tab.set_gpu_drawing(true)
   wait(5s)
@@ -173,7 +165,7 @@ test "a fresh slab has none of the green that the coil left on the last one" {
 
 test "a stroke leaves its glowing trail on a fresh slab, and the rest stays cool" {
   set_time_limit(15m)
-  tab = open_small_bench()
+  tab = open_with_gpu(window: narrow)
   hold(tab, :ice, middle, 2s)
   tab.click(role(:button, "Magnet"))
   look(tab)
@@ -187,7 +179,7 @@ test "a stroke leaves its glowing trail on a fresh slab, and the rest stays cool
 
 test "a last-moment tap on one slab doesn't land on the next" {
   set_time_limit(15m)
-  tab = open_small_bench()
+  tab = open_with_gpu(window: narrow)
   tap(tab, :flame, middle)
   _ = expect_plain_slab(tab, :lodestone, [200ms])
   expect tab.texts(css("#put-in dd"))[1..6] == ["0", "0", "0", "0", "0"]
@@ -211,7 +203,7 @@ fn is_frosted(tab: BrowserTab, at: Vec2) -> Bool {
 
 test "iron that the ice didn't reach keeps its colors, and still glows as it's stroked" {
   set_time_limit(15m)
-  tab = open_bench()
+  tab = open_with_gpu()
   tab.click("Lodestone")
   wait(2s)
   frost(tab, [10, 35, 60])
@@ -237,7 +229,7 @@ test "iron that the ice didn't reach keeps its colors, and still glows as it's s
 
 test "a flame glows in the middle of an iced slab, whose corners stay frosted" {
   set_time_limit(15m)
-  tab = open_bench()
+  tab = open_with_gpu()
   frost(tab, [10, 37, 64, 91, 118])
   hold(tab, :flame, middle, 2s)
   tab.hover(css("h1"))
@@ -256,7 +248,7 @@ fn red_of_purple_domain(tab: BrowserTab) -> Int {
 
 test "a warm slab keeps its colors as the room cools it" {
   set_time_limit(15m)
-  tab = open_bench()
+  tab = open_with_gpu()
   for _ in 0..8 {
     for coil in ["40", "-40"] {
       tab.type("Coil", coil)
@@ -292,7 +284,7 @@ fn embers_near_middle(tab: BrowserTab) -> Int {
 
 test "frost just fades as the room thaws it, on a patch or all over" {
   set_time_limit(15m)
-  tab = open_bench()
+  tab = open_with_gpu()
   if each(false, true) {
     while mean_heat(tab) > 720 { looking.ice_all_over(tab) }
   } else {
@@ -313,7 +305,7 @@ test "frost just fades as the room thaws it, on a patch or all over" {
 
 test "the flame and a stroke still glow while the room is at work" {
   set_time_limit(15m)
-  tab = open_small_bench()
+  tab = open_with_gpu(window: narrow)
   tool = each(Tool.flame, Tool.magnet)
   tab.click(role(:button, tool.label))
   look(tab)
@@ -332,7 +324,7 @@ test "the flame and a stroke still glow while the room is at work" {
 
 test "the lesson's first frame has none of the last slab's frost" {
   set_time_limit(15m)
-  tab = open_bench()
+  tab = open_with_gpu()
   tab.click("Hard steel")
   frost(tab, [10, 37, 64, 91, 118])
   tab.type("Coil", "40")

@@ -1,5 +1,5 @@
 import test_tabs { BrowserTab, css, open_tab, wait }
-import ../looking { figures }
+import ../helpers/looking { figures }
 import ../specimens { Specimen }
 
 with test_tabs

@@ -3,7 +3,7 @@ import test_tabs { BoundingBox, BrowserTab, css, open_tab, role, wait }
 import ../controls { Controls }
 import ../lesson
 import ../hysteresis { Loop }
-import ../looking { figures, ice_all_over, mean_heat, point_at }
+import ../helpers/looking { figures, ice_all_over, mean_heat, point_at }
 import ../results { Results }
 import ../specimens { Specimen }
 import ../sweep { Measurement, Rig }

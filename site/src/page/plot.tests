@@ -1,6 +1,6 @@
 import shading { vec2 }
 import test_tabs { BrowserTab, css, open_tab, wait }
-import ../looking
+import ../helpers/looking
 import ../readings { Reading }
 import ../rules/cell { Cell, Heading }
 import ../rules/lattice { site_count }

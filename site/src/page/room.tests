@@ -1,5 +1,5 @@
 import test_tabs { BrowserTab, css, open_tab, role, wait }
-import ../looking { figures, mean_heat }
+import ../helpers/looking { figures, mean_heat }
 
 with test_tabs
 

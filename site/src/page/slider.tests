@@ -1,6 +1,6 @@
 import random { Rng }
 import test_tabs { BrowserTab, css, open_blank_tab, wait }
-import ../looking { figures }
+import ../helpers/looking { figures }
 
 with test_tabs
 

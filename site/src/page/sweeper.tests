@@ -1,5 +1,5 @@
 import test_tabs { BrowserTab, css, open_tab, role, wait }
-import ../looking { figures }
+import ../helpers/looking { figures }
 
 with test_tabs
 

@@ -1,19 +1,8 @@
 // Helpers for tests that look at the picture and the books.
 import shading { Vec2 }
-import test_tabs { BrowserTab, TestColor, css, open_blank_tab, role, wait }
-import ./plane
-import ./rules/cell { Heading }
-
-// The GPU is drawn in software, so the tab draws only when a test is about to look.
-pub fn open_bench() -> BrowserTab {
-  tab = open_blank_tab()
-  tab.add_gpu()
-  tab.resize(1000, 560)
-  tab.set_frame_rate(15)
-  tab.visit("/")
-  tab.set_gpu_drawing(false)
-  tab
-}
+import test_tabs { BoundingBox, BrowserTab, TestColor, css, role, wait }
+import ../plane
+import ../rules/cell { Heading }
 
 pub fn look(tab: BrowserTab, time: Duration = 270ms) {
   tab.set_gpu_drawing(true)
@@ -22,24 +11,29 @@ pub fn look(tab: BrowserTab, time: Duration = 270ms) {
 }
 
 // Turns a place on the bench into a place on the canvas.
-fn on_canvas(tab: BrowserTab, at: Vec2) -> (F64, F64) {
-  box = tab.bounding_box(css("canvas"))
+fn on_canvas(box: BoundingBox, at: Vec2) -> (F64, F64) {
   camera = plane.camera(F32(box.width / box.height))
   uv = (at - camera.top_left) / camera.size
   (F64(uv.x) * box.width, F64(uv.y) * box.height)
 }
 
-pub fn color_at(tab: BrowserTab, at: Vec2) -> TestColor {
-  (x, y) = on_canvas(tab, at)
-  tab.color_at(css("canvas"), x, y)
+// Measuring the canvas takes far longer than reading a pixel, so it's done once for all of them.
+fn colors_at(tab: BrowserTab, places: [Vec2]) -> List<TestColor> {
+  box = tab.bounding_box(css("canvas"))
+  places.map(at => {
+    (x, y) = on_canvas(box, at)
+    tab.color_at(css("canvas"), x, y)
+  })
 }
 
+pub fn color_at(tab: BrowserTab, at: Vec2) -> TestColor { colors_at(tab, [at])[0] }
+
 pub fn colors_along(tab: BrowserTab, from: Vec2, to: Vec2, count: Size) -> List<TestColor> {
-  List.filled_by(count, k => color_at(tab, from.mix(to, F32(k) / F32(count))))
+  colors_at(tab, List.filled_by(count, k => from.mix(to, F32(k) / F32(count))))
 }
 
 pub fn point_at(tab: BrowserTab, at: Vec2) {
-  (x, y) = on_canvas(tab, at)
+  (x, y) = on_canvas(tab.bounding_box(css("canvas")), at)
   tab.point_at(css("canvas"), x, y)
 }
 

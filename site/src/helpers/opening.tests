@@ -1,0 +1,16 @@
+// The ways that a test opens the page, where `open_tab` won't do.
+import test_tabs { BrowserTab, open_blank_tab }
+
+// A test that draws many frames is quicker in this window.
+pub const narrow = (320, 1400)
+
+// The GPU is drawn in software, so the tab draws only when a test is about to look.
+pub fn open_with_gpu(window: (Int, Int) = (1000, 560)) -> BrowserTab {
+  tab = open_blank_tab()
+  tab.add_gpu()
+  tab.resize(window.0, window.1)
+  tab.set_frame_rate(15)
+  tab.visit("/")
+  tab.set_gpu_drawing(false)
+  tab
+}
