@@ -1,5 +1,12 @@
 // The ways that a test opens the page, where `open_tab` won't do.
-import test_tabs { BrowserTab, open_blank_tab }
+import test_tabs { BrowserTab, open_blank_tab, open_tab }
+
+// A long wait is quicker with fewer frames. Below 15 a second, the world falls behind the clock.
+pub fn open_page(frame_rate: Int = 20) -> BrowserTab {
+  tab = open_tab("/")
+  tab.set_frame_rate(frame_rate)
+  tab
+}
 
 // A test that draws many frames is quicker in this window.
 pub const narrow = (320, 1400)

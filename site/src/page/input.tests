@@ -1,13 +1,9 @@
 // The world is proved to keep its energy unless it's told of a press. These test what it's told.
-import test_tabs { BrowserTab, css, open_tab, role, wait }
+import test_tabs { BrowserTab, css, open_tab, wait }
+import ../helpers/doing { canvas, pick }
+import ../helpers/reading { found, put_in }
 
 with test_tabs
-
-const canvas = css("canvas")
-const untouched: List<Text> = ["0", "0", "0", "0", "0"]
-
-// The books' lines for the magnets, the flaws, the flame, the ice and the room.
-fn put_in(tab: BrowserTab) -> List<Text> { tab.texts(css("#put-in dd"))[1..6] }
 
 fn hover_about(tab: BrowserTab) {
   for k in 0..4 {
@@ -27,22 +23,22 @@ test "neither hovering nor the right button goes in the books" {
   set_time_limit(2m)
   tab = open_tab("/")
   for tool in Tool.all {
-    tab.click(role(:button, tool.label))
+    pick(tab, tool)
     hover_about(tab)
     tab.right_click(canvas)
     wait(100ms)
   }
 
-  expect put_in(tab) == untouched
+  expect put_in(tab).lines_used().is_empty()
 }
 
 type Ending = lift | lift_off_the_bench | lift_finger | cancel_touch
 
 test "a tool works for as long as it's held, and stops however it's let go" {
   set_time_limit(2m)
-  (tool, ending) = (each("Magnet", "Flame"), each(Ending.all))
+  (tool, ending) = (each(Tool.magnet, Tool.flame), each(Ending.all))
   tab = open_tab("/")
-  tab.click(role(:button, tool))
+  pick(tab, tool)
   is_touch = ending is :lift_finger | :cancel_touch
   if is_touch {
     tab.finger_down(canvas, 300.0, 250.0)
@@ -55,7 +51,7 @@ test "a tool works for as long as it's held, and stops however it's let go" {
   early = put_in(tab)
   if is_touch { tab.finger_move(canvas, 400.0, 250.0) } else { tab.point_at(canvas, 400.0, 250.0) }
   wait(200ms)
-  expect early != untouched and put_in(tab) != early
+  expect not early.lines_used().is_empty() and put_in(tab) != early
 
   match ending {
     :lift => tab.pointer_up()
@@ -75,7 +71,7 @@ test "a tool works for as long as it's held, and stops however it's let go" {
 test "a press that opens the browser's menu doesn't leave the flame burning" {
   set_time_limit(2m)
   tab = open_tab("/")
-  tab.click(role(:button, "Flame"))
+  pick(tab, :flame)
   tab.point_at(canvas, 300.0, 250.0)
   tab.pointer_down()
   tab.fire_event(canvas, "contextmenu")
@@ -86,7 +82,7 @@ test "a press that opens the browser's menu doesn't leave the flame burning" {
 test "the flame goes out when the mouse moves with its button up, though no release was heard" {
   set_time_limit(2m)
   tab = open_tab("/")
-  tab.click(role(:button, "Flame"))
+  pick(tab, :flame)
   tab.point_at(canvas, 300.0, 250.0)
   tab.pointer_down()
   tab.fire_event(canvas, "pointermove")
@@ -96,7 +92,7 @@ test "the flame goes out when the mouse moves with its button up, though no rele
 test "a flame that was held as the person went to another tab is out when they come back" {
   set_time_limit(2m)
   tab = open_tab("/")
-  tab.click(role(:button, "Flame"))
+  pick(tab, :flame)
   tab.point_at(canvas, 300.0, 250.0)
   tab.pointer_down()
   tab.hide()
@@ -107,13 +103,13 @@ test "a flame that was held as the person went to another tab is out when they c
 test "a finger's long press keeps the flame burning, though it asks for a menu" {
   set_time_limit(2m)
   tab = open_tab("/")
-  tab.click(role(:button, "Flame"))
+  pick(tab, :flame)
   tab.finger_down(canvas, 300.0, 250.0)
   tab.fire_event(canvas, "contextmenu")
   wait(200ms)
   early = put_in(tab)
   wait(200ms)
-  expect put_in(tab) != early
+  expect put_in(tab).flame > early.flame
 }
 
 test "a second finger doesn't drag the magnet across the slab" {
@@ -123,20 +119,20 @@ test "a second finger doesn't drag the magnet across the slab" {
   wait(200ms)
   tab.finger_down(canvas, 600.0, 450.0, finger: 2)
   wait(1s)
-  expect put_in(tab) == untouched
+  expect put_in(tab).lines_used().is_empty()
 }
 
 test "a second finger's tap doesn't put out the flame that the first is holding" {
   set_time_limit(2m)
   tab = open_tab("/")
-  tab.click(role(:button, "Flame"))
+  pick(tab, :flame)
   tab.finger_down(canvas, 300.0, 250.0)
   tab.finger_down(canvas, 600.0, 250.0, finger: 2)
   tab.finger_up(finger: 2)
   wait(200ms)
   early = put_in(tab)
   wait(200ms)
-  expect put_in(tab) != early
+  expect put_in(tab).flame > early.flame
 }
 
 test "a coil that's left on puts in nothing more, and a fresh slab starts with it off" {
@@ -144,10 +140,10 @@ test "a coil that's left on puts in nothing more, and a fresh slab starts with i
   tab = open_tab("/")
   tab.type("Coil", "25")
   expect_books_at_rest(tab)
-  expect put_in(tab)[0] != "0"
+  expect put_in(tab).magnets != 0
   tab.click("Hard steel")
   wait(200ms)
-  expect put_in(tab) == untouched and tab.value("Coil") == "0"
+  expect put_in(tab).lines_used().is_empty() and tab.value("Coil") == "0"
 }
 
 test "a lesson that's stopped in the middle of a stroke lets go" {
@@ -157,15 +153,15 @@ test "a lesson that's stopped in the middle of a stroke lets go" {
   wait(5s)
   tab.click("Stop")
   expect_books_at_rest(tab)
-  expect put_in(tab)[0] != "0"
+  expect put_in(tab).magnets != 0
 }
 
 // No magnet can reach the slab from the bench's corner.
 fn expect_press_in_corner_to_clear_field(tab: BrowserTab) {
-  expect tab.texts(css("#found dd"))[2] != "0"
+  expect found(tab).in_field != 0
   tab.finger_down(canvas, 5.0, 5.0)
   wait(134ms)
-  expect tab.texts(css("#found dd"))[2] == "0"
+  expect found(tab).in_field == 0
 }
 
 test "a press that interrupts the lesson's stroke doesn't drag the magnet across the slab" {
@@ -208,14 +204,14 @@ test "the slab can be stroked with the keyboard alone" {
 
   tab.key_up("space")
   expect_books_at_rest(tab)
-  expect put_in(tab)[0] != "0"
+  expect put_in(tab).magnets != 0
 }
 
 type KeyEnding = lift_key | move_focus | visit_another_tab
 
 test "each tool works while Space is held, and stops however it's let go" {
   set_time_limit(4m)
-  (key, line) = each(("1", 0), ("2", 1), ("3", 1), ("4", 2), ("5", 3))
+  (key, line) = each(("1", "Magnets"), ("2", "Flaws"), ("3", "Flaws"), ("4", "Flame"), ("5", "Ice"))
   ending = each(KeyEnding.all)
   tab = open_tab("/")
   tab.press("tab")
@@ -237,7 +233,7 @@ test "each tool works while Space is held, and stops however it's let go" {
 
   wait(200ms)
   before = put_in(tab)
-  for other, figure in before { expect (figure != "0") == (other == line) }
+  expect before.lines_used() == [line]
   tab.press("left")
   wait(200ms)
   expect put_in(tab) == before

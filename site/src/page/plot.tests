@@ -1,6 +1,7 @@
 import shading { vec2 }
 import test_tabs { BrowserTab, css, open_tab, wait }
 import ../helpers/looking
+import ../helpers/opening { open_page }
 import ../readings { Reading }
 import ../rules/cell { Cell, Heading }
 import ../rules/lattice { site_count }
@@ -47,8 +48,7 @@ test "both axes are numbered, on the grid's lines" with test_tabs {
 
 test "with the coil off again, the slab remembers which way it last pulled" with test_tabs {
   set_time_limit(2m)
-  tab = open_tab("/")
-  tab.set_frame_rate(15)
+  tab = open_page(frame_rate: 15)
   for (coil, side, sign) in [("40", "east", 1.0), ("-40", "west", -1.0)] {
     tab.type("Coil", coil)
     wait(3s)
@@ -70,8 +70,7 @@ test "with the coil off again, the slab remembers which way it last pulled" with
 
 test "a slab that's stroked southward all over is said to be magnetized that way" with test_tabs {
   set_time_limit(4m)
-  tab = open_tab("/")
-  tab.set_frame_rate(15)
+  tab = open_page(frame_rate: 15)
   for x in 8..128 by 16 {
     looking.stroke(tab, vec2(F32(x), -5), vec2(F32(x), 85))
     tab.pointer_up()

@@ -1,8 +1,9 @@
 // A long, random session of all that pointers can do, beside a plain account of who has the tool.
 import random { Rng }
-import test_tabs { BrowserTab, css, open_tab, role, wait }
-
-const canvas = css("canvas")
+import test_tabs { BrowserTab, wait }
+import ../helpers/doing { canvas, pick }
+import ../helpers/opening { open_page }
+import ../helpers/reading { put_in }
 
 type Pointer = mouse | finger(Int)
 const pointers: List<Pointer> = [:mouse, :finger(1), :finger(2)]
@@ -80,17 +81,16 @@ fn place(is_over_slab: Bool, edit rng: Rng) -> (F64, F64) {
 
 fn is_burning(tab: BrowserTab) -> Bool {
   wait(134ms)
-  before = tab.texts(css("#put-in dd"))[3]
+  before = put_in(tab).flame
   wait(67ms)
-  tab.texts(css("#put-in dd"))[3] != before
+  put_in(tab).flame != before
 }
 
 test "the flame burns just while the pointer that took it is held on the slab" with test_tabs {
   set_time_limit(10m)
   var rng = random.new(each(1, 2)), account = Account {}, times_burning = 0
-  tab = open_tab("/")
-  tab.set_frame_rate(15)
-  tab.click(role(:button, "Flame"))
+  tab = open_page(frame_rate: 15)
+  pick(tab, :flame)
   for _ in 0..100 {
     acts = account.possible_acts()
     (act, is_over_slab) = (acts[rng.below(acts.size)], rng.below(3) > 0)
