@@ -8,6 +8,15 @@ pub fn open_page(frame_rate: Int = 20) -> BrowserTab {
   tab
 }
 
+pub fn open_touch_screen(width: Int, height: Int) -> BrowserTab {
+  tab = open_blank_tab()
+  tab.add_touch_screen()
+  tab.resize(width, height)
+  tab.set_frame_rate(20)
+  tab.visit("/")
+  tab
+}
+
 // A test that draws many frames is quicker in this window.
 pub const narrow = (320, 1400)
 

@@ -46,3 +46,7 @@ pub fn found(tab: BrowserTab) -> Found {
 pub fn mean_heat(tab: BrowserTab) -> F64 { F64(found(tab).heat) / 10_240.0 }
 
 pub fn caption_of(tab: BrowserTab) -> Text { tab.texts(css("#caption"))[0] }
+
+pub fn coil_of(tab: BrowserTab) -> Int { tab.value("Coil").to_int() else panic("not a number") }
+
+pub const nothing_kept = "The sweep was stopped, and nothing was kept."

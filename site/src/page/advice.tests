@@ -1,22 +1,15 @@
 // What the caption says of a slab that's hot.
-import test_tabs { BrowserTab, css, open_tab, role, wait }
-import ../helpers/looking { figures }
+import test_tabs { BrowserTab, css, wait }
+import ../helpers/doing { measure_quickly, pick }
+import ../helpers/opening { open_page }
+import ../helpers/reading { caption_of, mean_heat, number_in }
 import ../specimens { Specimen }
 
 with test_tabs
 
-fn caption_of(tab: BrowserTab) -> Text { tab.texts(css("footer p"))[0] }
-
-fn open_with(specimen: Str) -> BrowserTab {
-  tab = open_tab("/")
-  tab.set_frame_rate(20)
-  tab.click(specimen)
-  tab
-}
-
 fn swing_until_hot(tab: BrowserTab) {
   var coil = -40
-  while figures(tab, "found")[0] <= 2700 * 10_240 {
+  while mean_heat(tab) <= 2700 {
     expect caption_of(tab).starts_with("Drag slowly")
     tab.type("Coil", "{coil}")
     wait(1500ms)
@@ -26,20 +19,20 @@ fn swing_until_hot(tab: BrowserTab) {
 
 test "steel that the coil has warmed past 2,700 is said to be easier to demagnetize" {
   set_time_limit(8m)
-  tab = open_with("Hard steel")
+  tab = open_page()
+  tab.click("Hard steel")
   swing_until_hot(tab)
   expect caption_of(tab)
     == "The slab is hot, and easier to demagnetize. Press Room heat, ice it, or take a fresh one."
-  tab.click(role(:button, "Ice"))
+  pick(tab, :ice)
   expect caption_of(tab).starts_with("Hold to take heat away.")
 }
 
 // Measures the slab, and returns the figure in that column of its row.
 fn measure(tab: BrowserTab, column: Str) -> F64 {
-  tab.click("Measure")
-  wait(11_100ms)
+  measure_quickly(tab)
   cell = tab.texts(css(`.comparison [data-label="` + column + `"]`)).last() else panic("no row")
-  cell.replace("%", "").to_float() else panic("that isn't a number")
+  number_in(cell)
 }
 
 // The slab is about as cool as it can be for the caption to show, so a hotter one does better
@@ -47,8 +40,8 @@ fn measure(tab: BrowserTab, column: Str) -> F64 {
 test "whichever figure the caption says that heat lowers, it has fallen by a fifth" {
   set_time_limit(15m)
   specimen = each(Specimen.all)
-  tab = open_with(specimen.label)
-  tab.click("Quick")
+  tab = open_page()
+  tab.click(specimen.label)
   swing_until_hot(tab)
   caption = caption_of(tab)
   (_, column) = [("remember", "Remanence"), ("demagnetize", "Coercive field")].first_where(

@@ -1,19 +1,12 @@
 // What's on the screen as the lesson starts.
-import test_tabs { BoundingBox, BrowserTab, css, open_blank_tab, wait }
+import test_tabs { BoundingBox, BrowserTab, css, wait }
+import ../helpers/doing { measure_quickly }
+import ../helpers/opening { open_touch_screen }
 import ../plane { slab_size }
 
 with test_tabs
 
 const caption = css("footer p")
-
-fn open_touch_screen(width: Int, height: Int) -> BrowserTab {
-  tab = open_blank_tab()
-  tab.add_touch_screen()
-  tab.resize(width, height)
-  tab.set_frame_rate(20)
-  tab.visit("/")
-  tab
-}
 
 // The slab is in the middle of the canvas, with some of the bench above and below it.
 fn are_slab_and_caption_in_sight(tab: BrowserTab, height: Int) -> Bool {
@@ -62,11 +55,7 @@ const windows: List<(Int, Int)> = [
 test "in any window and from anywhere, the lesson starts in sight, and moves the page only for that" {
   set_time_limit(15m)
   tab = open_touch_screen(1280, 720)
-  if each(false, true) {
-    tab.click("Quick")
-    tab.click("Measure")
-    wait(11_100ms)
-  }
+  if each(false, true) { measure_quickly(tab) }
 
   var times_in_sight = 0, times_out_of_sight = 0
   for (width, height) in windows {

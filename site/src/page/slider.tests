@@ -1,17 +1,13 @@
 import random { Rng }
-import test_tabs { BrowserTab, css, open_blank_tab, wait }
-import ../helpers/looking { figures }
+import test_tabs { BrowserTab, css, wait }
+import ../helpers/doing { canvas }
+import ../helpers/opening { open_touch_screen }
+import ../helpers/reading { caption_of, coil_of, found, nothing_kept, put_in }
 
 with test_tabs
 
-const nothing_kept = "The sweep was stopped, and nothing was kept."
-
-fn open_phone() -> BrowserTab {
-  tab = open_blank_tab()
-  tab.add_touch_screen()
-  tab.resize(390, 844)
-  tab.set_frame_rate(20)
-  tab.visit("/")
+fn phone_at_slider() -> BrowserTab {
+  tab = open_touch_screen(390, 844)
   scroll_to_slider(tab)
   tab
 }
@@ -19,8 +15,6 @@ fn open_phone() -> BrowserTab {
 fn scrolled(tab: BrowserTab) -> F64 { -tab.bounding_box(css("main")).y }
 
 fn scroll_to_slider(tab: BrowserTab) { tab.scroll_by(css(".plot h2"), 0.0, 300.0 - scrolled(tab)) }
-
-fn coil_of(tab: BrowserTab) -> Int { tab.value("Coil").to_int() else panic("not a number") }
 
 // The place that's that share of the way along the slider's track.
 fn on_track(tab: BrowserTab, share: F64) -> (F64, F64) {
@@ -40,7 +34,7 @@ fn swipe_down_from_track(tab: BrowserTab) {
 
 test "a sweep gives its row, though the page was scrolled from the slider" {
   set_time_limit(8m)
-  tab = open_phone()
+  tab = phone_at_slider()
   tab.tap("Measure")
   wait(4s)
   swipe_down_from_track(tab)
@@ -51,26 +45,26 @@ test "a sweep gives its row, though the page was scrolled from the slider" {
 
 test "the lesson goes on, though the page was scrolled from the slider" {
   set_time_limit(4m)
-  tab = open_phone()
+  tab = phone_at_slider()
   tab.tap("Show me")
   wait(1s)
   scroll_to_slider(tab)
   swipe_down_from_track(tab)
   wait(3s)
-  expect tab.has_text(css("footer p"), "A stroke turns") and coil_of(tab) == 0
+  expect caption_of(tab).contains("A stroke turns") and coil_of(tab) == 0
 }
 
 test "the coil stays off as the page is scrolled from the slider" {
   set_time_limit(4m)
-  tab = open_phone()
+  tab = phone_at_slider()
   swipe_down_from_track(tab)
   wait(500ms)
-  expect coil_of(tab) == 0 and figures(tab, "put-in")[1] == 0
+  expect coil_of(tab) == 0 and put_in(tab).magnets == 0
 }
 
 test "a tap on the track sets the coil, and ends a sweep" {
   set_time_limit(4m)
-  tab = open_phone()
+  tab = phone_at_slider()
   tab.tap("Measure")
   wait(4s)
   (x, y) = on_track(tab, 0.15)
@@ -83,7 +77,7 @@ test "a tap on the track sets the coil, and ends a sweep" {
 test "the coil follows a finger or the mouse that drags the knob sideways" {
   set_time_limit(4m)
   is_finger = each(true, false)
-  tab = open_phone()
+  tab = phone_at_slider()
   (x, y) = on_track(tab, 0.5)
   if is_finger {
     tab.finger_down("Coil", x, y)
@@ -96,13 +90,13 @@ test "the coil follows a finger or the mouse that drags the knob sideways" {
     to = on_track(tab, share).0
     if is_finger { tab.finger_move("Coil", to, y) } else { tab.point_at("Coil", to, y) }
     wait(200ms)
-    expect coil_of(tab) == coil and (figures(tab, "found")[2] == 0) == (coil == 0)
+    expect coil_of(tab) == coil and (found(tab).in_field == 0) == (coil == 0)
   }
 }
 
 test "after a scroll, a tap and the keys still set the coil" {
   set_time_limit(4m)
-  tab = open_phone()
+  tab = phone_at_slider()
   swipe_down_from_track(tab)
   tab.press_in("Coil", "right")
   expect coil_of(tab) == 1
@@ -114,7 +108,7 @@ test "after a scroll, a tap and the keys still set the coil" {
 
 test "the keys still set the coil after a mouse's press has been canceled" {
   set_time_limit(4m)
-  tab = open_phone()
+  tab = phone_at_slider()
   tab.fire_event("Coil", "pointercancel")
   tab.press_in("Coil", "right")
   expect coil_of(tab) == 1
@@ -124,8 +118,8 @@ test "the keys still set the coil after a mouse's press has been canceled" {
 // over.
 test "a swipe is no tap, though it joins another finger's scroll or can't scroll at all" {
   set_time_limit(4m)
-  first = each(css(".plot"), css("canvas"))
-  tab = open_phone()
+  first = each(css(".plot"), canvas)
+  tab = phone_at_slider()
   tab.finger_down(first, 5.0, 270.0)
   tab.finger_move(first, 5.0, 290.0)
   (x, y) = on_track(tab, 0.15)
@@ -134,7 +128,7 @@ test "a swipe is no tap, though it joins another finger's scroll or can't scroll
   tab.finger_up(finger: 2)
   tab.finger_up()
   wait(200ms)
-  expect coil_of(tab) == 0 and figures(tab, "put-in")[1] == 0
+  expect coil_of(tab) == 0 and put_in(tab).magnets == 0
 }
 
 // Everything that the coil, a sweep or the lesson shows on the page.
@@ -157,7 +151,7 @@ test "however the page is scrolled, it goes on just as one that's left alone" {
   set_time_limit(15m)
   activity = each("coil", "Measure", "Show me")
   var rng = random.new(1)
-  (tab, alone) = (open_phone(), open_phone())
+  (tab, alone) = (phone_at_slider(), phone_at_slider())
   for phone in [tab, alone] {
     if activity == "coil" { phone.type("Coil", "12") } else { phone.tap(activity) }
   }
