@@ -1,7 +1,9 @@
 import random
-import test_tabs { BrowserTab, css, open_tab, role, wait }
+import test_tabs { BrowserTab, css, open_tab, wait }
 import ./controls { Coil }
-import ./helpers/looking { figures, ice_all_over }
+import ./helpers/doing { hold_space, ice_down_to, pick }
+import ./helpers/opening { open_page }
+import ./helpers/reading { Found, PutIn, caption_of, found, mean_heat, percent_magnetized, put_in }
 import ./readings { Reading }
 import ./rules/cell { Heading }
 import ./rules/lattice { site_count }
@@ -87,65 +89,52 @@ test "the lesson runs only when it's asked for, and gives way to the person" wit
   tab.click("Show me")
   wait(1s)
   expect tab.is_visible(Part.fresh.caption)
-  tab.click(role(:button, "Ice"))
+  pick(tab, :ice)
   expect not tab.is_visible(Part.fresh.caption) and tab.is_visible("Show me")
-}
-
-fn open_slow_tab() -> BrowserTab {
-  tab = open_tab("/")
-  tab.set_frame_rate(15)
-  tab
 }
 
 const one_frame = 67ms
 
-// The figure under the plot, whichever heading it names.
-fn percent_shown(tab: BrowserTab) -> Int {
-  caption = tab.texts(css(".plot p"))[0]
-  if caption == "As many cells point east as west" { return 0 }
-  caption.strip_prefix("Magnetized ")?.cut('%').0.to_int() else panic("that isn't a figure")
-}
-
 fn expect_ready_to_stroke(tab: BrowserTab) {
-  expect percent_shown(tab) < 40
-  expect 1350 * 10_240 <= figures(tab, "found")[0] <= 1650 * 10_240
+  expect percent_magnetized(tab) < 40
+  expect 1350 <= mean_heat(tab) <= 1650
 }
 
 // Watches every frame to the lesson's end, and returns the books that it leaves.
-fn watch_lesson(tab: BrowserTab) -> List<Int> {
+fn watch_lesson(tab: BrowserTab) -> PutIn {
   var watched = 0s, frames_as_magnet = 0, flame = 0, percent_at_lift = 100
   while tab.is_visible("Stop") {
     wait(one_frame)
     watched += one_frame
     expect watched <= 90s and tab.is_visible("0 units unaccounted for")
-    if tab.has_text(css("footer p"), "still a magnet") {
-      expect percent_shown(tab) >= 60
+    if caption_of(tab).contains("still a magnet") {
+      expect percent_magnetized(tab) >= 60
       frames_as_magnet += 1
     }
 
-    burnt = figures(tab, "put-in")[3]
-    if burnt != flame { percent_at_lift = percent_shown(tab) }
+    burnt = put_in(tab).flame
+    if burnt != flame { percent_at_lift = percent_magnetized(tab) }
     flame = burnt
   }
 
   expect frames_as_magnet > 15 and percent_at_lift < 25
   expect_ready_to_stroke(tab)
-  figures(tab, "put-in")
+  put_in(tab)
 }
 
 test "after iced steel, the lesson shows what it says, and does the same again" with test_tabs {
   set_time_limit(20m)
-  tab = open_slow_tab()
+  tab = open_page(frame_rate: 15)
   tab.click("Hard steel")
-  ice_all_over(tab)
-  expect figures(tab, "found")[0] < 900 * 10_240
+  ice_down_to(tab, 890)
+  expect mean_heat(tab) < 900
   tab.type("Coil", "40")
   wait(1s)
   tab.click("Show me")
   expect tab.texts(css("aside [aria-pressed=true]")) == ["Lodestone"]
-  expect tab.has_text(css("footer p"), "fresh lodestone") and tab.value("Coil") == "0"
-  opening = figures(tab, "put-in")
-  expect opening[1..6] == [0, 0, 0, 0, 0]
+  expect caption_of(tab).contains("fresh lodestone") and tab.value("Coil") == "0"
+  opening = put_in(tab)
+  expect opening.lines_used().is_empty()
   expect tab.attribute(css(".plot .faded"), "points")?.words().list().size == 1
 
   closing = watch_lesson(tab)
@@ -160,9 +149,9 @@ test "after iced steel, the lesson shows what it says, and does the same again" 
   tab.click("Room heat")
   wait(2s)
   tab.click("Show me")
-  expect figures(tab, "put-in") == opening
+  expect put_in(tab) == opening
   wait(90s)
-  expect tab.is_visible("Show me") and figures(tab, "put-in") == closing and closing[5] == 0
+  expect tab.is_visible("Show me") and put_in(tab) == closing and closing.room == 0
 }
 
 // No time passes between these, so a tap may still be on its way to the slab as the lesson starts.
@@ -184,9 +173,7 @@ fn carry_out(tab: BrowserTab, deed: Deed) {
   match deed {
     :take_slab(wanted) => tab.click(wanted.label)
     :use_tool(tool, is_held) => {
-      tab.click(role(:button, tool.label))
-      tab.focus(css("canvas"))
-      tab.key_down("space")
+      hold_space(tab, tool)
       if is_held { wait(300ms) }
       tab.key_up("space")
     }
@@ -201,17 +188,22 @@ fn carry_out(tab: BrowserTab, deed: Deed) {
 }
 
 // What the books find at each step of the lesson's fifth second, which is in its first stroke.
-fn rehearse_fifth_second() -> List<List<Int>> {
-  var world = lesson_world(), found = List<List<Int>>()
+fn rehearse_fifth_second() -> List<Found> {
+  var world = lesson_world(), counts = List<Found>()
   while world.steps < 5 * 60 and cue_at(world.steps) is some(cue) {
     world.step(cue.controls)
     if world.steps < 4 * 60 { continue }
     audit = world.slab.audit()
     expect audit.in_field != 0
-    found.push([audit.as_heat, audit.in_walls, audit.in_field, audit.total()])
+    counts.push(Found {
+      heat: audit.as_heat,
+      in_walls: audit.in_walls,
+      in_field: audit.in_field,
+      total: audit.total(),
+    })
   }
 
-  found
+  counts
 }
 
 // So what's tested of the lesson's own world is true of the page. Each try takes seconds, so one
@@ -221,37 +213,38 @@ test "whatever came before it, the page plays the lesson step for step" with tes
   var rng = random.new(1)
   (deeds, rehearsed) = (every_deed(), rehearse_fifth_second())
   for last in deeds {
-    tab = open_tab("/")
-    tab.set_frame_rate(15 + rng.below(130))
+    tab = open_page(frame_rate: 15 + rng.below(130))
     for _ in 0..rng.below(6) { carry_out(tab, deeds[rng.below(deeds.size)]) }
     carry_out(tab, last)
     carry_out(tab, :start_lesson)
 
     // The page is a few steps behind the clock.
     wait(5s)
-    expect rehearsed.has(figures(tab, "found"))
+    expect rehearsed.has(found(tab))
     tab.close()
   }
 }
 
 test "a stopped lesson leaves its slab, and the cupboard's are still all different" with test_tabs {
   set_time_limit(4m)
-  tab = open_slow_tab()
+  tab = open_page(frame_rate: 15)
   tab.click("Show me")
   wait(5s)
   expect tab.is_visible(Part.stroke_east.caption)
-  (opening, percent) = (figures(tab, "put-in")[0], percent_shown(tab))
+  (opening, percent) = (put_in(tab).at_first, percent_magnetized(tab))
   tab.click("Stop")
   wait(500ms)
-  books = figures(tab, "put-in")
-  expect books[0] == opening and books[1] > 0 and (percent_shown(tab) - percent).abs() <= 5
+  books = put_in(tab)
+  expect books.at_first == opening
+    and books.magnets > 0
+    and (percent_magnetized(tab) - percent).abs() <= 5
   wait(2s)
-  expect figures(tab, "put-in") == books and tab.has_text(css(".plot p"), "% to the east")
+  expect put_in(tab) == books and tab.has_text(css(".plot p"), "% to the east")
 
   var openings: List<Int> = [opening]
   for _ in 0..2 {
     tab.click("Lodestone")
-    openings.push(figures(tab, "put-in")[0])
+    openings.push(put_in(tab).at_first)
   }
 
   expect Set.of(openings).size == 3

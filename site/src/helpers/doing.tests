@@ -1,10 +1,27 @@
 // What a test does with the tools and the buttons.
+import shading { Vec2, vec2 }
 import test_tabs { BrowserTab, css, role, wait }
 import ../controls { Tool }
+import ./looking { point_at }
+import ./reading { mean_heat }
 
 pub const canvas = css("canvas")
 
 pub fn pick(tab: BrowserTab, tool: Tool) { tab.click(role(:button, tool.label)) }
+
+fn press_at(tab: BrowserTab, at: Vec2, time: Duration) {
+  point_at(tab, at)
+  tab.pointer_down()
+  wait(time)
+  tab.pointer_up()
+}
+
+// This leaves Space down, with the tool at the slab's middle.
+pub fn hold_space(tab: BrowserTab, tool: Tool) {
+  pick(tab, tool)
+  tab.focus(canvas)
+  tab.key_down("space")
+}
 
 pub fn start_quick_sweep(tab: BrowserTab) {
   tab.click("Quick")
@@ -15,4 +32,27 @@ pub fn start_quick_sweep(tab: BrowserTab) {
 pub fn measure_quickly(tab: BrowserTab) {
   start_quick_sweep(tab)
   wait(11_100ms)
+}
+
+// Fewer columns leave the east of the slab alone. Three reach 86 cells along.
+pub fn ice_down_to(tab: BrowserTab, heat: F64, columns: Int = 5) {
+  dab_until(tab, :ice, heat, columns)
+}
+
+pub fn flame_up_to(tab: BrowserTab, heat: F64) { dab_until(tab, :flame, heat, 5) }
+
+// Dabs a tool on a grid of places, round and round, until the mean heat has passed `heat`. Then it
+// takes the tool off the bench.
+fn dab_until(tab: BrowserTab, tool: Tool, heat: F64, columns: Int) {
+  pick(tab, tool)
+  side = if tool == :ice { -1.0 } else { 1.0 }
+  while (heat - mean_heat(tab)) * side > 0 {
+    for k in 0..columns * 3 {
+      is_far = (heat - mean_heat(tab)) * side > 100
+      at = vec2(F32(10 + k % columns * 27), F32(10 + k / columns * 30))
+      press_at(tab, at, if is_far { 400ms } else { 50ms })
+    }
+  }
+
+  tab.hover(css("h1"))
 }

@@ -50,3 +50,10 @@ pub fn caption_of(tab: BrowserTab) -> Text { tab.texts(css("#caption"))[0] }
 pub fn coil_of(tab: BrowserTab) -> Int { tab.value("Coil").to_int() else panic("not a number") }
 
 pub const nothing_kept = "The sweep was stopped, and nothing was kept."
+
+// The figure under the plot, whichever heading it names.
+pub fn percent_magnetized(tab: BrowserTab) -> Int {
+  words = tab.texts(css(".plot p"))[0]
+  if words == "As many cells point east as west" { return 0 }
+  words.strip_prefix("Magnetized ")?.cut('%').0.to_int() else panic("that isn't a figure")
+}

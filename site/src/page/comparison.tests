@@ -1,9 +1,10 @@
-import shading { vec2 }
-import test_tabs { BoundingBox, BrowserTab, css, open_tab, role, wait }
+import test_tabs { BoundingBox, BrowserTab, css, wait }
 import ../controls { Controls }
-import ../lesson
+import ../helpers/doing { ice_down_to, measure_quickly }
+import ../helpers/opening { open_page }
+import ../helpers/reading { caption_of, mean_heat, number_in, percent_magnetized, put_in }
 import ../hysteresis { Loop }
-import ../helpers/looking { figures, ice_all_over, mean_heat, point_at }
+import ../lesson
 import ../results { Results }
 import ../specimens { Specimen }
 import ../sweep { Measurement, Rig }
@@ -12,28 +13,11 @@ with test_tabs
 
 const loops = css(".plot .measured")
 
-// With fewer frames than this, the world falls behind the clock.
-fn open_slow_tab() -> BrowserTab {
-  tab = open_tab("/")
-  tab.set_frame_rate(20)
-  tab
-}
-
-fn measure_quickly(tab: BrowserTab) {
-  tab.click("Quick")
-  tab.click("Measure")
-  wait(11_100ms)
-}
-
 fn rows_of(tab: BrowserTab) -> List<Text> { tab.texts(css(".comparison tbody tr")) }
 
 // Places count from 1.
 fn cells_of(tab: BrowserTab, place: Int) -> List<Text> {
   tab.texts(css(".comparison tbody tr:nth-of-type({place}) > [data-label]"))[..9]
-}
-
-fn number_in(cell: Str) -> F64 {
-  cell.replace(",", "").replace("%", "").to_float() else panic("that isn't a number")
 }
 
 fn loop_at(place: Int) -> Text { css(".plot polyline.measured:nth-of-type({place})") }
@@ -81,7 +65,7 @@ fn rehearse(specimen: Specimen, seed: u32) -> Measurement {
 
 test "three specimens get three rows and three loops, and pure iron's is the narrowest" {
   set_time_limit(15m)
-  tab = open_slow_tab()
+  tab = open_page()
   expect tab.count(css(".comparison")) == 0 and tab.count(loops) == 0
   for k, specimen in Specimen.all {
     tab.click(specimen.label)
@@ -114,11 +98,11 @@ test "three specimens get three rows and three loops, and pure iron's is the nar
 
 test "iced steel's row says that it didn't reverse, and still has its loop" {
   set_time_limit(10m)
-  tab = open_slow_tab()
+  tab = open_page()
   tab.click("Hard steel")
   tab.type("Coil", "40")
   wait(3s)
-  while figures(tab, "found")[0] >= 700 * 10_240 { ice_all_over(tab) }
+  ice_down_to(tab, 700)
   measure_quickly(tab)
   cells = cells_of(tab, 1)
   expect cells[..3] == ["1", "Hard steel", "Quick"]
@@ -183,7 +167,7 @@ fn expect_six_rows_to_fit(tab: BrowserTab) {
 
 test "the table keeps six rows that fit, and a removed one takes its loop with it" {
   set_time_limit(20m)
-  tab = open_slow_tab()
+  tab = open_page()
   for _ in 0..7 { measure_quickly(tab) }
   expect tab.texts(css(".ink")) == ["2", "3", "4", "5", "6", "7"]
   var older = all_shown(tab)
@@ -200,22 +184,9 @@ test "the table keeps six rows that fit, and a removed one takes its loop with i
   expect_six_rows_to_fit(tab)
 }
 
-// Dabs the ice on a grid of places, which reach every cell.
-fn ice_down_to(tab: BrowserTab, heat: Int) {
-  tab.click(role(:button, "Ice"))
-  while mean_heat(tab) > heat {
-    for k in 0..15 {
-      point_at(tab, vec2(F32(10 + k % 5 * 27), F32(10 + k / 5 * 30)))
-      tab.pointer_down()
-      wait(if mean_heat(tab) > heat + 100 { 400ms } else { 50ms })
-      tab.pointer_up()
-    }
-  }
-}
-
 test "six rows of an iced lodestone say that it partly reversed, and they fit" {
   set_time_limit(20m)
-  tab = open_slow_tab()
+  tab = open_page()
   for place in 1..=6 {
     ice_down_to(tab, 860)
     measure_quickly(tab)
@@ -229,7 +200,7 @@ test "six rows of an iced lodestone say that it partly reversed, and they fit" {
 
 test "rows can be removed from the keyboard, and don't outlast a reload" {
   set_time_limit(10m)
-  tab = open_slow_tab()
+  tab = open_page()
   for _ in 0..2 { measure_quickly(tab) }
   tab.press_in("Remove row 1", "enter")
   expect tab.is_focused(css(".comparison .data-table")) and tab.texts(css(".ink")) == ["2"]
@@ -243,7 +214,7 @@ test "rows can be removed from the keyboard, and don't outlast a reload" {
 
 test "the lesson hides the loops and leaves the rows, until Measure stops it" {
   set_time_limit(10m)
-  tab = open_slow_tab()
+  tab = open_page()
   tab.click("Pure iron")
   measure_quickly(tab)
   older = all_shown(tab)
@@ -252,14 +223,14 @@ test "the lesson hides the loops and leaves the rows, until Measure stops it" {
   tab.click("Show me")
   expect tab.count(loops) == 0 and rows_of(tab) == [older[0].0]
   expect tab.attribute(css(".plot .faded"), "points")?.words().list().size == 1
-  opening = figures(tab, "put-in")[0]
+  opening = put_in(tab).at_first
 
   wait(5s)
-  expect tab.has_text(css("footer p"), "A stroke turns") and figures(tab, "put-in")[1] > 10_000
+  expect caption_of(tab).contains("A stroke turns") and put_in(tab).magnets > 10_000
   tab.click("Measure")
   expect tab.is_visible("Show me") and all_shown(tab) == older
   wait(11_100ms)
-  expect figures(tab, "put-in")[0] == opening
+  expect put_in(tab).at_first == opening
   cells = cells_of(tab, 2)
   expect cells[..3] == ["2", "Lodestone", "Quick"] and all_shown(tab)[..1] == older
 
@@ -270,18 +241,16 @@ test "the lesson hides the loops and leaves the rows, until Measure stops it" {
 
 test "room heat lets a slab be measured again at the same temperature, and leaves it a magnet" {
   set_time_limit(10m)
-  tab = open_slow_tab()
+  tab = open_page()
   tab.click("Lodestone")
   measure_quickly(tab)
   first = cells_of(tab, 1)
   wait(1s)
-  expect 1600 * 10_240 <= figures(tab, "found")[0] <= 1680 * 10_240
+  expect 1600 <= mean_heat(tab) <= 1680
   tab.click("Room heat")
   wait(10s)
-  expect 1490 * 10_240 <= figures(tab, "found")[0] <= 1510 * 10_240
-  [_, percent, _, _, side] =
-    tab.texts(css(".plot p"))[0].words().list() else panic("the slab isn't magnetized")
-  expect number_in(percent) >= 45.0 and side == "east"
+  expect 1490 <= mean_heat(tab) <= 1510
+  expect percent_magnetized(tab) >= 45 and tab.has_text(css(".plot p"), "% to the east")
 
   measure_quickly(tab)
   second = cells_of(tab, 2)

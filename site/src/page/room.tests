@@ -1,64 +1,22 @@
-import test_tabs { BrowserTab, css, open_tab, role, wait }
-import ../helpers/looking { figures, mean_heat }
+import test_tabs { BrowserTab, wait }
+import ../helpers/doing { canvas, flame_up_to, hold_space, ice_down_to, pick }
+import ../helpers/opening { open_page }
+import ../helpers/reading { PutIn, caption_of, mean_heat, put_in }
 
 with test_tabs
 
-const canvas = css("canvas")
-
-// The lines of "Energy put in".
-data PutIn { at_first: Int, magnets: Int, flaws: Int, flame: Int, ice: Int, room: Int, total: Int }
-
-fn put_in(tab: BrowserTab) -> PutIn {
-  [at_first, magnets, flaws, flame, ice, room, total] =
-    figures(tab, "put-in") else panic("the books have seven lines")
-  PutIn { at_first, magnets, flaws, flame, ice, room, total }
-}
-
 fn is_shown_at_work(tab: BrowserTab) -> Bool {
   is_lit = tab.attribute("Room heat", "aria-pressed") == "true"
-  expect tab.has_text(css("footer p"), "The room is trading heat") == is_lit
+  expect caption_of(tab).contains("The room is trading heat") == is_lit
   is_lit
-}
-
-// With fewer frames than this, the world falls behind the clock.
-fn open_slow_tab() -> BrowserTab {
-  tab = open_tab("/")
-  tab.set_frame_rate(20)
-  tab
-}
-
-// Carries a tool to and fro over the whole slab, and lets go as soon as the mean heat is in range.
-fn scrub(tab: BrowserTab, tool: Str, least: Int, most: Int) {
-  tab.click(role(:button, tool))
-  tab.focus(canvas)
-  for _ in 0..20 { tab.press("left") }
-  for _ in 0..12 { tab.press("up") }
-  tab.key_down("space")
-  var moves = 0
-  while not (least <= mean_heat(tab) <= most) {
-    row = moves / 44
-    across = if row % 2 == 0 { "right" } else { "left" }
-    onward = if row / 6 % 2 == 0 { "down" } else { "up" }
-    tab.press(if moves % 44 < 40 { across } else { onward })
-    wait(50ms)
-    moves += 1
-  }
-
-  tab.key_up("space")
-  wait(200ms)
-  expect least <= mean_heat(tab) <= most
-}
-
-fn hold_flame(tab: BrowserTab) {
-  tab.click(role(:button, "Flame"))
-  tab.focus(canvas)
-  tab.key_down("space")
 }
 
 test "the room cools a slab that's hot, as the advice says, and then leaves it alone" {
   set_time_limit(8m)
-  tab = open_slow_tab()
-  scrub(tab, "Flame", 5000, 5200)
+  tab = open_page()
+  flame_up_to(tab, 5000)
+  wait(200ms)
+  expect 5000 <= mean_heat(tab) <= 5200
   expect tab.is_visible(
     "The slab is hot, and easier to demagnetize. Press Room heat, ice it, or take a fresh one."
   )
@@ -79,14 +37,16 @@ test "the room cools a slab that's hot, as the advice says, and then leaves it a
   expect 1490 <= mean_heat(tab) <= 1510 and -39_000_000 <= after.room <= -35_000_000
   expect after == PutIn { ..before, room: after.room, total: before.total + after.room }
   wait(10s)
-  expect put_in(tab) == after and tab.has_text(css("footer p"), "Hold to add heat")
+  expect put_in(tab) == after and caption_of(tab).contains("Hold to add heat")
 }
 
 test "the room thaws iced steel, and neither the ice nor the flame gets the credit" {
   set_time_limit(8m)
-  tab = open_slow_tab()
+  tab = open_page()
   tab.click("Hard steel")
-  scrub(tab, "Ice", 650, 700)
+  ice_down_to(tab, 690)
+  wait(200ms)
+  expect 650 <= mean_heat(tab) <= 700
   ice = put_in(tab).ice
   tab.click("Room heat")
   wait(5s)
@@ -97,11 +57,11 @@ test "the room thaws iced steel, and neither the ice nor the flame gets the cred
 
 test "a second press starts the five seconds again, and the flame burns all the while" {
   set_time_limit(4m)
-  tab = open_slow_tab()
+  tab = open_page()
   tab.click("Room heat")
   wait(3s)
   tab.click("Room heat")
-  hold_flame(tab)
+  hold_space(tab, :flame)
   for tenths in 1..=80 {
     before = put_in(tab)
     wait(100ms)
@@ -118,7 +78,7 @@ test "a second press starts the five seconds again, and the flame burns all the 
 test "the room can be called by mouse, finger or keyboard, and leaves the coil as it is" {
   set_time_limit(2m)
   how = each("mouse", "finger", "enter", "space")
-  tab = open_slow_tab()
+  tab = open_page()
   tab.type("Coil", "25")
   match how {
     "mouse" => tab.click("Room heat")
@@ -136,8 +96,8 @@ test "the room can be called by mouse, finger or keyboard, and leaves the coil a
 
 test "one finger can call the room while another holds the flame" {
   set_time_limit(2m)
-  tab = open_slow_tab()
-  tab.click(role(:button, "Flame"))
+  tab = open_page()
+  pick(tab, :flame)
   tab.finger_down(canvas, 300.0, 250.0)
   wait(200ms)
   tab.finger_down("Room heat", 10.0, 10.0, finger: 2)
@@ -151,7 +111,7 @@ test "one finger can call the room while another holds the flame" {
 test "a finger that slides over the button, or off it, doesn't call the room" {
   set_time_limit(2m)
   (from, to) = each((canvas, "Room heat"), ("Room heat", canvas))
-  tab = open_slow_tab()
+  tab = open_page()
   tab.finger_down(from, 10.0, 10.0)
   tab.finger_move(to, 20.0, 20.0)
   tab.finger_up()
@@ -162,8 +122,8 @@ test "a finger that slides over the button, or off it, doesn't call the room" {
 test "a fresh slab or the lesson ends the room's work, even before it has begun" {
   set_time_limit(8m)
   (button, time) = (each("Pure iron", "Show me"), each(0s, 2s))
-  tab = open_slow_tab()
-  hold_flame(tab)
+  tab = open_page()
+  hold_space(tab, :flame)
   wait(1s)
   tab.key_up("space")
   tab.click("Room heat")
@@ -174,10 +134,10 @@ test "a fresh slab or the lesson ends the room's work, even before it has begun"
 
 test "the room stops the lesson near the end of its flame, and cools the lesson's slab" {
   set_time_limit(8m)
-  tab = open_slow_tab()
+  tab = open_page()
   tab.click("Show me")
   wait(63s)
-  expect tab.has_text(css("footer p"), "A flame gives") and mean_heat(tab) > 4000
+  expect caption_of(tab).contains("A flame gives") and mean_heat(tab) > 4000
   at_first = put_in(tab).at_first
   tab.click("Room heat")
   expect tab.is_visible("Show me") and is_shown_at_work(tab)
