@@ -134,6 +134,33 @@ test "a new slab takes one instant to a step, and eight once it's been touched" 
   }
 }
 
+test "a slab that's left alone gains an instant every 150 steps, up to eight" {
+  set_time_limit(5m)
+  var world = World(:lodestone, 1), by_hand = copy world.slab
+  for instants in [1, 2, 3, 4, 5, 6, 7, 8, 8] {
+    for _ in 0..150 {
+      for _ in 0..instants { by_hand.flip() }
+      by_hand.trade_heat()
+      world.step(Controls {})
+      expect world.slab == by_hand
+    }
+  }
+}
+
+test "flaws come as their tool is pressed, and then at every fourth step" {
+  var world = World(:pure_iron, 1), steps_with_flaws = List<Int>()
+  world.run(2)
+  for k in 0..12 {
+    before = world.slab.cells.count(cell => cell.matter == :flaw)
+    world.step(Controls { tool: :flaws, pointer: vec2(F32(10 + k * 9), 40), is_pressed: true })
+    if world.slab.cells.count(cell => cell.matter == :flaw) > before {
+      steps_with_flaws.push(world.steps)
+    }
+  }
+
+  expect steps_with_flaws == [3, 5, 9, 13]
+}
+
 test "the room trades before any flip or trade, and ends a new slab's slow motion" {
   var world = World(:steel, 1)
   world.run(5)

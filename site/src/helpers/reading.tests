@@ -57,3 +57,8 @@ pub fn percent_magnetized(tab: BrowserTab) -> Int {
   if words == "As many cells point east as west" { return 0 }
   words.strip_prefix("Magnetized ")?.cut('%').0.to_int() else panic("that isn't a figure")
 }
+
+pub fn tool_in_hand(tab: BrowserTab) -> Text {
+  [label] = tab.texts(css("footer .segmented [aria-pressed=true]")) else panic("one tool is lit")
+  label
+}

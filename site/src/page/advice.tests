@@ -1,6 +1,6 @@
 // What the caption says of a slab that's hot.
 import test_tabs { BrowserTab, css, wait }
-import ../helpers/doing { measure_quickly, pick }
+import ../helpers/doing { flame_up_to, measure_quickly, pick }
 import ../helpers/opening { open_page }
 import ../helpers/reading { caption_of, mean_heat, number_in }
 import ../specimens { Specimen }
@@ -51,4 +51,18 @@ test "whichever figure the caption says that heat lowers, it has fallen by a fif
   tab.click("Room heat")
   wait(5100ms)
   expect when_hot < measure(tab, column) * 0.8
+}
+
+test "a sweep and the room each have the caption before a hot slab does" {
+  set_time_limit(8m)
+  tab = open_page()
+  flame_up_to(tab, 3500)
+  expect caption_of(tab).starts_with("The slab is hot")
+  tab.click("Measure")
+  wait(1s)
+  expect caption_of(tab) == "Measuring. First the coil holds at 40, to pull the cells east."
+  tab.click("Stop measuring")
+  expect caption_of(tab).starts_with("The slab is hot")
+  tab.click("Room heat")
+  expect caption_of(tab).starts_with("The room is trading heat") and mean_heat(tab) > 2700
 }

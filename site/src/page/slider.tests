@@ -74,6 +74,27 @@ test "a tap on the track sets the coil, and ends a sweep" {
   expect coil_of(tab) == -30 and tab.is_visible(nothing_kept) and tab.count(css(".ink")) == 0
 }
 
+test "a finger that rests on the track does nothing until it lifts" {
+  set_time_limit(4m)
+  tab = phone_at_slider()
+  (x, y) = on_track(tab, 0.15)
+  tab.finger_down("Coil", x, y)
+  wait(1s)
+  expect coil_of(tab) == 0 and put_in(tab).magnets == 0
+  tab.finger_up()
+  expect coil_of(tab) == -30
+}
+
+test "a drag that began sideways keeps the knob, though it goes on downward" {
+  set_time_limit(4m)
+  tab = phone_at_slider()
+  (x, y) = on_track(tab, 0.5)
+  tab.finger_down("Coil", x, y)
+  tab.finger_move("Coil", on_track(tab, 0.7).0, y)
+  tab.finger_move("Coil", on_track(tab, 0.9).0, y + 110.0)
+  expect coil_of(tab) == 34 and scrolled(tab) == 300.0
+}
+
 test "the coil follows a finger or the mouse that drags the knob sideways" {
   set_time_limit(4m)
   is_finger = each(true, false)
