@@ -22,7 +22,7 @@ FAULTS = {
         ("south has west's color", "draw/iron.stet", "south_color * votes", "west_color * votes"),
     ],
     ("app.tests", "glowing trail"): [
-        ("new heat doesn't glow", "draw/maps.stet", "usual, now - earlier,", "usual, 0,"),
+        ("new heat doesn't glow", "draw/glow.stet", "rise: now - earlier,", "rise: 0,"),
     ],
     ("app.tests", "coils light up"): [
         ("the coils stay dark", "draw/scene.stet", "F32(world.coil)", "F32(world.coil * 0)"),
@@ -40,17 +40,17 @@ FAULTS = {
     ],
     ("draw/scene.tests", "warmer than the rest"): [
         ("the glow is misplaced", "draw/iron.stet", "warmth, at)", "warmth, at + vec2(4, 0))"),
-        ("a warm patch doesn't glow", "draw/maps.stet", "now - usual", "usual - usual"),
-        ("the whole slab glows", "draw/maps.stet", "heat(world.slab),", "heat(world.slab) / 2,"),
+        ("a warm patch doesn't glow", "draw/glow.stet", "now - usual_heat", "usual_heat * 0"),
+        ("the whole slab glows", "draw/glow.stet", "heat_of(slab),", "heat_of(slab) / 2,"),
     ],
     ("page/bench.tests", "didn't reach"): [
-        ("ice makes the rest glow", "draw/maps.stet", "/ 2], room_heat)", "/ 2], room_heat * 0)"),
+        ("ice makes the rest glow", "draw/glow.stet", "/ 2], room_heat)", "/ 2], room_heat * 0)"),
     ],
-    ("draw/maps.tests", "only dims"): [
+    ("draw/glow.tests", "only dims"): [
         ("the room uncovers a glow", "draw/glow.stet", "clear <= shown", "clear <= shown + 1"),
     ],
     ("page/bench.tests", "keeps its colors as"): [
-        ("the room's trades glow", "draw/maps.stet", "(world.room_trades)", "(world.room_trades * 0)"),
+        ("the room's trades glow", "draw/maps.stet", "world.room_trades,", "0,"),
     ],
     ("draw/glow.tests", "iron glows"): [
         ("red heat doesn't glow", "draw/glow.stet", "(1 - red_heat)", "(1 - red_heat * 0)"),

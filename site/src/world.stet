@@ -22,6 +22,7 @@ pub type World {
   pub readonly coil: Coil = 0,
   pub readonly steps: Size = 0,
   pub readonly room_steps_left: Size = 0,
+  // Only the picture reads this count, to keep the room's heat out of the glow.
   pub readonly room_trades: Size = 0,
   pub readonly hand: Controls = Controls {},
   rng: Rng,

@@ -2,7 +2,7 @@
 import shading {
   Rgb, Rgba, Vec2, abs, floor, gray, noise, rgb, saturate, smoothstep, srgb, vec2, white,
 }
-import ./glow { frost_of, glow_of }
+import ./glow { Warmth, frost_of, glow_of }
 import ./maps { Maps, smooth_at }
 import ./shapes { coverage, seen_along }
 
@@ -14,8 +14,8 @@ const north_color = srgb(0x5fb4e0)
 
 pub fn color_at(maps: Maps, at: Vec2, pixel_size: F32) -> Rgb {
   shares = smooth_at(maps.domains, at)
-  warmth = smooth_at(maps.warmth, at)
-  frost = frost_of(warmth.r)
+  warmth = Warmth.from_color(smooth_at(maps.warmth, at))
+  frost = frost_of(warmth.heat)
   glow = glow_of(warmth)
   tint = tint_of(shares).mix(rgb(1.1, 1.4, 1.7), frost * (0.3 + noise(at * 0.9) * 0.3))
   ember = ember_color(glow)
