@@ -43,13 +43,13 @@ FAULTS = {
         ("a warm patch doesn't glow", "draw/glow.stet", "now - usual_heat", "usual_heat * 0"),
         ("the whole slab glows", "draw/glow.stet", "heat_of(slab),", "heat_of(slab) / 2,"),
     ],
-    ("page/bench.tests", "didn't reach"): [
+    ("draw/iron.tests", "didn't reach"): [
         ("ice makes the rest glow", "draw/glow.stet", "/ 2], room_heat)", "/ 2], room_heat * 0)"),
     ],
     ("draw/glow.tests", "only dims"): [
         ("the room uncovers a glow", "draw/glow.stet", "clear <= shown", "clear <= shown + 1"),
     ],
-    ("page/bench.tests", "keeps its colors as"): [
+    ("draw/maps.tests", "keeps its colors as"): [
         ("the room's trades glow", "draw/maps.stet", "world.room_trades,", "0,"),
     ],
     ("draw/glow.tests", "iron glows"): [

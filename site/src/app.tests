@@ -1,8 +1,9 @@
 import codec
 import shading { Vec2, vec2 }
 import test_tabs { css, open_tab, wait }
+import ./helpers/doing { pick, press_at, stroke }
 import ./helpers/looking {
-  brightness, color_at, colors_along, hue_at, hue_for, hue_of, look, point_at,
+  brightness, color_at, colors_along, count_of, hue_at, hue_for, hue_of, look, point_at,
 }
 import ./helpers/opening { open_with_gpu }
 import ./plane { center_of, sites_within }
@@ -80,12 +81,11 @@ test "the magnet follows a stroke with its white end first, and leaves a glowing
   look(tab)
   expect hue_at(tab, vec2(61, 84.6)) == :ember and hue_at(tab, vec2(67, 84.6)) == :white
 
-  looking.stroke(tab, vec2(110, 40), vec2(40, 40))
+  stroke(tab, vec2(110, 40), vec2(40, 40))
   look(tab)
   expect hue_at(tab, vec2(37, 40)) == :white and hue_at(tab, vec2(43, 40)) == :ember
   expect hue_at(tab, vec2(61, 84.6)) != :ember
-  expect colors_along(tab, vec2(55, 40), vec2(95, 40), 20).count(color => hue_of(color) == :ember)
-    > 8
+  expect count_of(:ember, colors_along(tab, vec2(55, 40), vec2(95, 40), 20)) > 8
 }
 
 test "the coils light up, and turn the whole slab" {
@@ -110,8 +110,7 @@ test "the coils light up, and turn the whole slab" {
   bench = colors_along(tab, vec2(20, -3), vec2(108, -3), 100).map(brightness)
   expect 3 < bench.count(level => level > 160) < 60
 
-  expect colors_along(tab, vec2(10, 10), vec2(120, 70), 20).count(color => hue_of(color) == :purple)
-    > 14
+  expect count_of(:purple, colors_along(tab, vec2(10, 10), vec2(120, 70), 20)) > 14
 }
 
 test "each tool leaves its own mark where it's held" {
@@ -121,17 +120,14 @@ test "each tool leaves its own mark where it's held" {
   (flawed, burnt, iced) = (vec2(20, 40), vec2(55, 25), vec2(100, 50))
   for (key, at) in [("2", flawed), ("4", burnt), ("5", iced)] {
     tab.press(key)
-    point_at(tab, at)
-    tab.pointer_down()
-    wait(2s)
-    tab.pointer_up()
+    press_at(tab, at, 2s)
   }
 
-  tab.click(test_tabs.role(:button, "Mend"))
+  pick(tab, :mend)
   expect tab.is_visible("Rub out the flaws that hold a wall, and watch it jump.")
   point_at(tab, vec2(30, 6))
   look(tab)
-  expect colors_along(tab, flawed - 4, flawed + 4, 16).count(color => hue_of(color) == :gray) > 3
+  expect count_of(:gray, colors_along(tab, flawed - 4, flawed + 4, 16)) > 3
   expect color_at(tab, burnt).r > 200 and hue_at(tab, burnt) == :ember
   expect color_at(tab, iced).r > 90 and color_at(tab, iced).b > color_at(tab, iced).r
   expect hue_at(tab, vec2(30, -5)) == :white

@@ -1,6 +1,7 @@
 // These compare the picture with the slab that it should show, to within a cell.
-import test_tabs { BrowserTab, css, role, wait }
-import ../controls { Controls }
+import test_tabs { BrowserTab, css, wait }
+import ../controls { Controls, Tool }
+import ../helpers/doing { pick, tap }
 import ../helpers/looking { Hue, brightness, color_at, hue_at, hue_for, look, point_at }
 import ../helpers/opening { open_with_gpu }
 import ../plane { center_of, sites_within }
@@ -94,10 +95,7 @@ test "a patch that's warmer than the rest glows just there, though it has stoppe
   spot = vec2(50, 46)
   tab = open_with_gpu()
   tab.click("Pure iron")
-  tab.click(role(:button, "Flame"))
-  point_at(tab, spot)
-  tab.pointer_down()
-  tab.pointer_up()
+  tap(tab, :flame, spot)
   point_at(tab, vec2(120, 75))
   wait(134ms)
   look(tab, time: glance)
@@ -110,8 +108,8 @@ test "a tool's ring shows its reach and its kind, and leaves with the pointer" {
 
   // Each ring is placed to touch the same spot, on the bare bench just above the slab.
   spot = vec2(64, -1)
-  for (label, reach, hue) in [("Flame", 11, Hue.ember), ("Ice", 22, :sky)] {
-    tab.click(role(:button, label))
+  for (tool, reach, hue) in [(Tool.flame, 11, Hue.ember), (:ice, 22, :sky)] {
+    pick(tab, tool)
     point_at(tab, spot + vec2(0, F32(reach)))
     look(tab, time: glance * 2)
     expect hue_at(tab, spot) == hue and brightness(color_at(tab, spot)) > 300

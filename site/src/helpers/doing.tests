@@ -9,11 +9,28 @@ pub const canvas = css("canvas")
 
 pub fn pick(tab: BrowserTab, tool: Tool) { tab.click(role(:button, tool.label)) }
 
-fn press_at(tab: BrowserTab, at: Vec2, time: Duration) {
+pub fn press_at(tab: BrowserTab, at: Vec2, time: Duration) {
   point_at(tab, at)
   tab.pointer_down()
   wait(time)
   tab.pointer_up()
+}
+
+pub fn hold(tab: BrowserTab, tool: Tool, at: Vec2, time: Duration) {
+  pick(tab, tool)
+  press_at(tab, at, time)
+}
+
+pub fn tap(tab: BrowserTab, tool: Tool, at: Vec2) { hold(tab, tool, at, 0ms) }
+
+// This takes a second, and leaves the pointer pressed.
+pub fn stroke(tab: BrowserTab, from: Vec2, to: Vec2) {
+  point_at(tab, from)
+  tab.pointer_down()
+  for k in 1..=15 {
+    wait(67ms)
+    point_at(tab, from.mix(to, F32(k) / 15))
+  }
 }
 
 // This leaves Space down, with the tool at the slab's middle.
@@ -41,8 +58,8 @@ pub fn ice_down_to(tab: BrowserTab, heat: F64, columns: Int = 5) {
 
 pub fn flame_up_to(tab: BrowserTab, heat: F64) { dab_until(tab, :flame, heat, 5) }
 
-// Dabs a tool on a grid of places, round and round, until the mean heat has passed `heat`. Then it
-// takes the tool off the bench.
+// Dabs a tool on a grid of places, round and round, until the mean heat has passed `heat`. It
+// finishes each round, so that the slab is even, and then takes the tool off the bench.
 fn dab_until(tab: BrowserTab, tool: Tool, heat: F64, columns: Int) {
   pick(tab, tool)
   side = if tool == :ice { -1.0 } else { 1.0 }

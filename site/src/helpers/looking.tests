@@ -1,8 +1,10 @@
-// Helpers for tests that look at the picture and the books.
-import shading { Vec2 }
-import test_tabs { BoundingBox, BrowserTab, TestColor, css, role, wait }
+// What a test reads from the picture.
+import shading { Vec2, vec2 }
+import test_tabs { BoundingBox, BrowserTab, TestColor, css, wait }
 import ../plane
 import ../rules/cell { Heading }
+
+pub const middle = vec2(64, 40)
 
 pub fn look(tab: BrowserTab, time: Duration = 270ms) {
   tab.set_gpu_drawing(true)
@@ -37,34 +39,6 @@ pub fn point_at(tab: BrowserTab, at: Vec2) {
   tab.point_at(css("canvas"), x, y)
 }
 
-// This takes a second, and leaves the pointer pressed.
-pub fn stroke(tab: BrowserTab, from: Vec2, to: Vec2) {
-  point_at(tab, from)
-  tab.pointer_down()
-  for k in 1..=15 {
-    wait(67ms)
-    point_at(tab, from.mix(to, F32(k) / 15))
-  }
-}
-
-// The keys need no layout, so a test can stay in the simulated browser, which is quicker.
-pub fn ice_all_over(tab: BrowserTab) {
-  tab.click(role(:button, "Ice"))
-  tab.focus(css("canvas"))
-  tab.key_down("space")
-  for (arrow, times) in [
-    ("left", 20), ("up", 10), ("right", 40), ("down", 10), ("left", 40), ("down", 10),
-    ("right", 40),
-  ] {
-    for _ in 0..times {
-      tab.press(arrow)
-      wait(67ms)
-    }
-  }
-
-  tab.key_up("space")
-}
-
 pub type Hue = white | gray | ember | green | sky | blue | purple
 
 pub fn hue_of(color: TestColor) -> Hue {
@@ -88,10 +62,20 @@ pub fn hue_at(tab: BrowserTab, at: Vec2) -> Hue { hue_of(color_at(tab, at)) }
 
 pub fn brightness(color: TestColor) -> Int { color.r + color.g + color.b }
 
-// One side of the books, which is "put-in" or "found".
-pub fn figures(tab: BrowserTab, list: Str) -> List<Int> {
-  tab.texts(css("#{list} dd"))
-    .map(text => text.replace(",", "").to_int() else panic("not a number"))
+pub fn count_of(hue: Hue, colors: [TestColor]) -> Int {
+  colors.count(color => hue_of(color) == hue)
 }
 
-pub fn mean_heat(tab: BrowserTab) -> Int { (figures(tab, "found")[0] + 5120) / 10_240 }
+// Frosted iron is pale all over, where bare iron is mostly dark ground. Flaws are gray in both.
+// The narrow window won't do, since it blends that ground with the needles.
+pub fn is_frosted(tab: BrowserTab, at: Vec2) -> Bool {
+  iron = colors_along(tab, at - 3, at + vec2(3, 2), 20).filter(color => hue_of(color) != :gray)
+  iron.count(color => 90 < color.r < color.b) * 4 > iron.size * 3
+}
+
+// The colors at a grid of places across the slab.
+pub type Picture = List<TestColor>
+
+pub fn picture_of(tab: BrowserTab) -> Picture {
+  colors_at(tab, List.filled_by(80, k => vec2(F32(4 + k % 16 * 8), F32(8 + k / 16 * 16))))
+}

@@ -1,6 +1,6 @@
 import shading { vec2 }
 import test_tabs { BrowserTab, css, open_tab, wait }
-import ../helpers/looking
+import ../helpers/doing { stroke }
 import ../helpers/opening { open_page }
 import ../readings { Reading }
 import ../rules/cell { Cell, Heading }
@@ -72,7 +72,7 @@ test "a slab that's stroked southward all over is said to be magnetized that way
   set_time_limit(4m)
   tab = open_page(frame_rate: 15)
   for x in 8..128 by 16 {
-    looking.stroke(tab, vec2(F32(x), -5), vec2(F32(x), 85))
+    stroke(tab, vec2(F32(x), -5), vec2(F32(x), 85))
     tab.pointer_up()
   }
 
