@@ -38,26 +38,25 @@ pub fn Loop.points(self) -> List<Response> {
 
 pub type Tenths = Decimal(1)
 
+// A loop has `reversed` if it has both crossings. Without them it has `partly_reversed` if it has
+// one reading above zero and another below.
+pub type Reversal = reversed(Figures) | partly_reversed | not_reversed
+
 // The remanence is a percentage.
-pub data Reversal { remanence: Int, coercive_field: Tenths }
+pub data Figures { remanence: Int, coercive_field: Tenths }
 
-// This is none if the loop lacks either crossing.
-pub fn Loop.reversal(self) -> Reversal? {
-  claim if result is some(figures) { figures.remanence >= 0 and figures.coercive_field >= 0 }
+pub fn Loop.reversal(self) -> Reversal {
+  claim if result is :reversed(figures) { figures.remanence >= 0 and figures.coercive_field >= 0 }
 
-  if @iron == 0 { return none }
-  downward = try @crossing(from: 0, side: 1)
-  upward = try @crossing(from: turn, side: -1)
+  spans_zero = @iron > 0 and @leads.any(lead => lead > 0) and @leads.any(lead => lead < 0)
+  if not spans_zero { return :not_reversed }
+  downward = @crossing(from: 0, side: 1) else return :partly_reversed
+  upward = @crossing(from: turn, side: -1) else return :partly_reversed
   gap = @leads[strongest_coil] - @leads[turn + strongest_coil]
-  Reversal {
+  :reversed(Figures {
     remanence: max(rounded(gap * 100, 2 * @iron), 0),
     coercive_field: Tenths.units(max(upward - downward, 0) * 5),
-  }
-}
-
-// Whether it has one reading above zero and another below.
-pub fn Loop.spans_zero(self) -> Bool {
-  @iron > 0 and @leads.any(lead => lead > 0) and @leads.any(lead => lead < 0)
+  })
 }
 
 // The coil where the lead first leaves one side of zero, in the half of the loop after `from`.

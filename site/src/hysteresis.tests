@@ -12,9 +12,9 @@ fn square_loop(falls_at: Int, rises_at: Int, top: Int = 90, bottom: Int = -87) -
   )
 }
 
-expect square_loop(-18, 15).reversal() == Reversal { remanence: 89, coercive_field: 16.5 }
-expect square_loop(-40, 40).reversal() == Reversal { remanence: 89, coercive_field: 40.0 }
-expect square_loop(39, -39).reversal() == Reversal { remanence: 0, coercive_field: 0.0 }
+expect square_loop(-18, 15).reversal() == :reversed(Figures { remanence: 89, coercive_field: 16.5 })
+expect square_loop(-40, 40).reversal() == :reversed(Figures { remanence: 89, coercive_field: 40.0 })
+expect square_loop(39, -39).reversal() == :reversed(Figures { remanence: 0, coercive_field: 0.0 })
 
 test "a reading of exactly 0 is a crossing, whatever follows" {
   afterward = each(50, 0, -50)
@@ -31,19 +31,20 @@ test "a reading of exactly 0 is a crossing, whatever follows" {
     coil => if coil < 15 { -87 } else if coil == 15 { 0 } else { -afterward },
   )
 
-  expect measured.reversal() == Reversal { remanence: 89, coercive_field: 16.0 }
+  expect measured.reversal() == :reversed(Figures { remanence: 89, coercive_field: 16.0 })
 }
 
-test "a loop that misses either crossing has no figures" {
-  expect square_loop(-41, 15, bottom: 1).reversal() is none
-  expect square_loop(-18, 41).reversal() is none
-  expect square_loop(40, 15).reversal() is none
-  expect square_loop(-18, 15, bottom: 0).reversal() is none
+test "a loop that misses either crossing has partly reversed, if it has been on both sides of zero" {
+  expect square_loop(-41, 15, bottom: 1).reversal() == :not_reversed
+  expect square_loop(-18, 41).reversal() == :partly_reversed
+  expect square_loop(40, 15).reversal() == :partly_reversed
+  expect square_loop(-18, 15, bottom: 0).reversal() == :not_reversed
 }
 
 test "a slab with no iron reads 0 all the way round" {
   measured = Loop { iron: 0, leads: List.filled(161, 0) }
-  expect measured.reversal() is none and measured.points().all(point => point.magnetization == 0.0)
+  expect measured.reversal() == :not_reversed
+  expect measured.points().all(point => point.magnetization == 0.0)
 }
 
 test "a loop's points go from 40 down to -40 and back" {
@@ -78,7 +79,13 @@ test "the figures agree with a plain version" (runs: [(Lead, u8); 12]) {
   leads.truncate(161)
   down = Map.of(List.filled_by(81, k => k), k => (40 - k, F64(leads[k]) / 4.0))
   up = Map.of(List.filled_by(81, k => k), k => (k - 40, F64(leads[80 + k]) / 4.0))
-  figures = Loop { iron: 4, leads }.reversal()
-  expect figures.map(found => (F64(found.remanence), F64(found.coercive_field.units) / 10.0))
-    == plain_reversal(down, up)
+  plain = plain_reversal(down, up)
+  has_two_sides = leads.any(lead => lead > 0) and leads.any(lead => lead < 0)
+  match Loop { iron: 4, leads }.reversal() {
+    :reversed(figures) => {
+      expect plain == (F64(figures.remanence), F64(figures.coercive_field.units) / 10.0)
+    }
+    :partly_reversed => expect plain is none and has_two_sides
+    :not_reversed => expect plain is none and not has_two_sides
+  }
 }

@@ -1,6 +1,6 @@
 import shading { vec2 }
 import ./controls { Tool }
-import ./hysteresis { Reversal }
+import ./hysteresis { Figures }
 import ./lesson
 import ./readings { Reading }
 import ./rules/cell { Cell, Heading }
@@ -37,8 +37,9 @@ fn Rig.measure(edit self, speed: Speed) -> Measurement {
 
 fn count_area(curve: Loop) -> Int { curve.leads[..80].sum() - curve.leads[80..160].sum() }
 
-fn reversal_of(found: Measurement) -> Reversal {
-  found.curve.reversal() else panic("it didn't reverse")
+fn figures_of(found: Measurement) -> Figures {
+  :reversed(figures) = found.curve.reversal() else panic("it lacks a crossing")
+  figures
 }
 
 fn count_iron(world: World, heading: Heading) -> Int {
@@ -102,8 +103,8 @@ test "steel is harder than lodestone, and lodestone than pure iron" {
   found = rig.measure(:slow)
   expect rig.world.steps == 35 * 60
   expect flaws.0 <= found.flaws <= flaws.1 and 1520 <= found.mean_heat <= 1600
-  expect reversal_of(found).remanence >= 80
-  expect field.0 <= reversal_of(found).coercive_field.units <= field.1
+  expect figures_of(found).remanence >= 80
+  expect field.0 <= figures_of(found).coercive_field.units <= field.1
   expect work.0 <= found.work <= work.1
   expect (found.heat_gained - found.work).abs() * 100 <= found.work
 }
@@ -113,7 +114,7 @@ test "a quick sweep makes pure iron look hard" {
   var rig = Rig(:pure_iron, 2)
   found = rig.measure(:quick)
   expect rig.world.steps == 11 * 60
-  expect 19.0 <= reversal_of(found).coercive_field <= 25.0 and 780_000 <= found.work <= 910_000
+  expect 19.0 <= figures_of(found).coercive_field <= 25.0 and 780_000 <= found.work <= 910_000
 }
 
 test "steel whose flaws are all mended is as soft as pure iron" {
@@ -122,7 +123,7 @@ test "steel whose flaws are all mended is as soft as pure iron" {
   rig.go_over(:mend)
   found = rig.measure(:slow)
   expect found.specimen == :steel and found.flaws == 0 and found.curve.iron == 9828
-  expect 7.0 <= reversal_of(found).coercive_field <= 11.0
+  expect 7.0 <= figures_of(found).coercive_field <= 11.0
 }
 
 test "a hot lodestone is soft" {
@@ -131,7 +132,7 @@ test "a hot lodestone is soft" {
   while Reading(rig.world.slab).mean_heat() < 3200 { rig.go_over(:flame) }
   found = rig.measure(:slow)
   expect 3200 < found.mean_heat < 3600
-  expect reversal_of(found).coercive_field < 12.0 and found.work < 350_000
+  expect figures_of(found).coercive_field < 12.0 and found.work < 350_000
 }
 
 test "iced steel doesn't reverse, and still has its loop and its work" {
@@ -140,7 +141,7 @@ test "iced steel doesn't reverse, and still has its loop and its work" {
   rig.run(180, Controls { coil: 40 })
   while Reading(rig.world.slab).mean_heat() >= 700 { rig.go_over(:ice, coil: 40) }
   found = rig.measure(:quick)
-  expect found.curve.reversal() is none and found.work > 0 and found.heat_gained > 0
+  expect found.curve.reversal() == :not_reversed and found.work > 0 and found.heat_gained > 0
 }
 
 test "a sweep that cuts into the lesson's stroke has none of the stroke's work" {
@@ -164,7 +165,7 @@ test "a slab that's all flaws didn't reverse" {
   tally = Tally(Slab(cells, List.filled(site_count, 7), 1))
   found = sum_up(:steel, :slow, List.filled(161, tally))
   expect found.flaws == 100 and found.mean_heat == 7
-  expect found.curve.leads.all(lead => lead == 0) and found.curve.reversal() is none
+  expect found.curve.leads.all(lead => lead == 0) and found.curve.reversal() == :not_reversed
 }
 
 test "the room ends a sweep, and takes no part in the next" {

@@ -31,8 +31,12 @@ fn Line.new(row: Row) -> Line {
   claim (result.coercive_field == "didn't reverse") == not has_two_sides
 
   found = row.found
-  reversal = found.curve.reversal()
-  shortfall = if found.curve.spans_zero() { "partly reversed" } else { "didn't reverse" }
+  (remanence, coercive_field): (Text, Text) = match found.curve.reversal() {
+    :reversed(figures) => ("{figures.remanence}%", "{figures.coercive_field}")
+    :partly_reversed => ("partly reversed", "partly reversed")
+    :not_reversed => ("didn't reverse", "didn't reverse")
+  }
+
   Line {
     number: row.number,
     ink: row.ink,
@@ -40,8 +44,8 @@ fn Line.new(row: Row) -> Line {
     speed: found.speed.label,
     flaws: "{found.flaws}%",
     mean_heat: found.mean_heat.with_commas(),
-    remanence: reversal.map(figures => "{figures.remanence}%") else shortfall,
-    coercive_field: reversal.map(figures => "{figures.coercive_field}") else shortfall,
+    remanence,
+    coercive_field,
     work: found.work.with_commas(),
     heat_gained: found.heat_gained.with_commas(),
   }
