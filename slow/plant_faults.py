@@ -71,7 +71,7 @@ FAULTS = {
         ("the bar has two south poles", "draw/magnets.stet", "letter_n(local", "letter_s(local"),
     ],
     ("lesson.tests", "step for step"): [
-        ("the lesson's slab varies", "page/bench.stet", "lesson.seed)", "@cupboard_seed)"),
+        ("the lesson's slab varies", "page/cupboard.stet", "lesson.seed)", "@last_own_seed)"),
         ("a late tap spoils the lesson", "page/bench.stet", "input.forget_unseen_presses()", ""),
     ],
     ("page/input.tests", "neither hovering"): [
@@ -110,7 +110,7 @@ FAULTS = {
         ("a scroll never ends", "page/slider.stet", "on.touchend={@gesture = :setting}", ""),
     ],
     ("page/sight.tests", "from anywhere"): [
-        ("the lesson always scrolls", "page/bench.stet", "slab_top >= 0.0", "slab_top >= 1e9"),
+        ("the lesson always scrolls", "page/sight.stet", "slab_top >= 0.0", "slab_top >= 1e9"),
     ],
 }
 

@@ -3,10 +3,12 @@ import icons { Icon }
 import ./page/bench { Bench }
 import ./page/books { Books }
 import ./page/comparison { Comparison }
+import ./page/cupboard
 import ./page/input
 import ./page/measuring
 import ./page/plot { Plot }
 import ./page/room
+import ./page/sight
 import ./page/sweeper { Sweeper }
 import ./page/toolbar { Toolbar }
 import ./results { Results }
@@ -85,10 +87,12 @@ view Key() {
 }
 
 view LessonButton() {
-  <button
-    class="primary"
-    on.click={if input.cue is none { bench.start_lesson() } else { input.stop_lesson() }}
-  >
+  fn start() {
+    bench.start_lesson()
+    sight.show_slab_and_caption()
+  }
+
+  <button class="primary" on.click={if input.cue is none { start() } else { input.stop_lesson() }}>
     if input.cue is none {
       <Icon name={icons.play}/>"Show me"
     } else {
@@ -104,7 +108,7 @@ view Cupboard() {
       for specimen in Specimen.all {
         <button
           class="small"
-          aria-pressed={specimen == bench.specimen}
+          aria-pressed={specimen == cupboard.specimen}
           on.click={bench.fetch(specimen)}
         >
           {specimen.label}

@@ -1,115 +1,69 @@
 // Runs the world. It takes 60 steps a second, and is drawn on each frame.
 import browser
-import gpu
-import graphics
-import page
-import ../draw/filings { Filing }
-import ../draw/maps { Afterimage }
-import ../draw/scene
 import ../history { History }
-import ../lesson
-import ../plane
 import ../readings { Reading }
 import ../specimens { Specimen }
 import ../sweep { Rig }
 import ../world { World, steps_per_second }
+import ./cupboard
 import ./input
 import ./measuring
 import ./room
+import ./screen
 
 const step_seconds = 1.0 / F64(steps_per_second)
 const steps_per_reading = 4
 
-pub var specimen = Specimen.lodestone
+// A frame often lasts a whole number of steps, give or take a little. With no time in hand, one
+// that came early would lose a step to the next, and the picture would stutter.
+const slack = step_seconds / 4.0
+
+// A hidden tab gets no frames, so a frame catches up by four steps at most, and keeps its slack.
+const most_unspent = 4.0 * step_seconds + slack
+
 pub var reading: Reading? = none
 pub var path = History()
-var seed: u32 = 1
-var cupboard_seed: u32 = 1
-var slabs_taken = 0
-var screen: HTMLCanvasElement? = none
-var has_gpu: Bool? = none
-var scattered: gpu.Buffer<Filing>? = none
-
-// This is dropped along with its slab or its GPU, and the next frame makes a new one.
-var afterimage: Afterimage? = none
+var canvas: HTMLCanvasElement? = none
 
 pub fn fetch(wanted: Specimen) {
-  @cupboard_seed = @cupboard_seed +% 1
-  take_slab(wanted, @cupboard_seed)
+  clear_for_fresh_slab()
+  cupboard.take_next(wanted)
 }
 
 pub fn start_lesson() {
-  take_slab(lesson.specimen, lesson.seed)
+  clear_for_fresh_slab()
+  cupboard.take_lessons_slab()
   input.hand_to_lesson()
-  if not are_slab_and_caption_in_sight() {
-    // In a low window, the title and some of the bench make way for the caption.
-    Window.scroll_to("stage")
-    Window.scroll_into_view("caption")
-  }
 }
 
-fn are_slab_and_caption_in_sight() -> Bool {
-  canvas = page.rect(".bench canvas") else panic("the page has a bench")
-  caption = page.rect("#caption") else panic("the page has a caption")
-  camera = plane.camera(F32(canvas.width / canvas.height))
-  slab_top = canvas.y - canvas.height * F64(camera.top_left.y / camera.size.y)
-  slab_top >= 0.0 and caption.y + caption.height <= F64(Window.size().1)
-}
-
-fn take_slab(wanted: Specimen, cut_from: u32) {
+fn clear_for_fresh_slab() {
   input.set_coil(0)
   input.forget_unseen_presses()
   room.forget()
-  @specimen = wanted
-  @seed = cut_from
-  @slabs_taken += 1
 }
 
-// A browser may take its GPU away, as after a long sleep, and then have none for a while.
-task find_gpu {
-  loop {
-    @has_gpu = await gpu.start()
-    if @has_gpu == true {
-      @scattered = gpu.Buffer.of(filings.scatter())
-      await gpu.lost()
-      @scattered = none
-      @afterimage = none
-      @has_gpu = none
-    }
-
-    await sleep(2s)
-  }
-}
-
-// The slab isn't kept on the GPU, so it outlasts the loss of one.
 task play {
-  run while @screen is some(canvas)
-  restart on @slabs_taken
+  run while @canvas is some(canvas)
+  restart on cupboard.slabs_taken
 
-  var rig = Rig(@specimen, @seed)
+  var rig = Rig(cupboard.specimen, cupboard.seed)
   @path = History()
-  @afterimage = none
+  screen.forget_slab()
   take_reading(rig.world)
-  var last_frame = await Window.next_frame(), unspent = step_seconds / 4.0
+  var last_frame = await Window.next_frame(), unspent = slack
   loop {
     now = await Window.next_frame()
     seconds = (now - last_frame) / 1000.0
     last_frame = now
 
-    // Steps are all the same length. A hidden tab gets no frames, so the gap is limited.
-    unspent = min(unspent + seconds, 4.25 * step_seconds)
+    unspent = min(unspent + seconds, most_unspent)
     while unspent >= step_seconds {
       step(edit rig)
       if rig.world.steps % steps_per_reading == 0 { take_reading(rig.world) }
       unspent -= step_seconds
     }
 
-    if @scattered is some(scattered) {
-      graphics.resize_to_display(canvas)
-      var kept = @afterimage else Afterimage()
-      scene.draw(canvas, rig.world, edit kept, scattered, F32(seconds))
-      @afterimage = kept
-    }
+    screen.draw(canvas, rig.world, F32(seconds))
   }
 }
 
@@ -138,7 +92,7 @@ pub view Bench() {
       tabindex="0"
       aria-describedby="bench-keys"
       aria-label="A slab of iron, divided into colored domains. Drag across it to use a tool."
-      on.mount={@screen = element}
+      on.mount={@canvas = element}
       on.pointerdown={input.hear_press(event)}
       on.pointermove={input.hear_move(event)}
       on.pointerup={input.hear_release(event)}
@@ -150,6 +104,6 @@ pub view Bench() {
       on.blur={input.hear_blur()}
     ></canvas>
     <p id="bench-keys">"Arrow keys move the tool. Hold Space to use it."</p>
-    if @has_gpu == false { <p class="alert warning">"This page needs WebGPU."</p> }
+    if screen.has_gpu == false { <p class="alert warning">"This page needs WebGPU."</p> }
   </div>
 }

@@ -8,7 +8,8 @@ with test_tabs
 
 const caption = css("footer p")
 
-// The slab is in the middle of the canvas, with some of the bench above and below it.
+// The slab is in the middle of the canvas, with some of the bench above and below it. This is a
+// check on sight.stet, so it works that out for itself.
 fn are_slab_and_caption_in_sight(tab: BrowserTab, height: Int) -> Bool {
   (canvas, words) = (tab.bounding_box(css("canvas")), tab.bounding_box(caption))
   shown = plane.camera(F32(canvas.width / canvas.height)).size
