@@ -83,20 +83,20 @@ FAULTS = {
         ("a cancel isn't heard", "page/bench.stet", CANCEL_AND_LEAVE, ""),
         ("a tap is never used up", "page/input.stet", "@unseen.pop_front()", "@unseen.last()"),
     ],
-    ("page/sweeper.tests", "each interruption"): [
-        ("a sweep ignores a press", "page/input.stet", "measuring.stop()\n  @holder", "@holder"),
-        ("a sweep ignores the room", "page/input.stet", "measuring.stop()\n  room", "room"),
-        ("a sweep ignores the slider", "page/input.stet", "measuring.stop()\n  @coil", "@coil"),
+    ("page/sweep_controls.tests", "each interruption"): [
+        ("a sweep ignores a press", "page/input.stet", "sweep_state.stop()\n  @holder", "@holder"),
+        ("a sweep ignores the room", "page/input.stet", "sweep_state.stop()\n  room", "room"),
+        ("a sweep ignores the slider", "page/input.stet", "sweep_state.stop()\n  @coil", "@coil"),
         ("a sweep restores the coil", "page/input.stet", "  set_coil(0)", "  stop_lesson()"),
     ],
-    ("page/sweeper.tests", "stays let go"): [
+    ("page/sweep_controls.tests", "stays let go"): [
         ("a sweep keeps a tool held", "page/input.stet", "@holder = none\n  set_coil", "set_coil"),
     ],
-    ("page/sweeper.tests", "just before a sweep"): [
+    ("page/sweep_controls.tests", "just before a sweep"): [
         ("a sweep puts off a tap", "page/bench.stet", "input.has_unseen_presses() or ", ""),
     ],
-    ("page/sweeper.tests", "waits for the room"): [
-        ("the coil is on for the room", "page/measuring.stet", "{ none } else", "{ 0 } else"),
+    ("page/sweep_controls.tests", "waits for the room"): [
+        ("the coil is on for the room", "page/sweep_state.stet", "{ none } else", "{ 0 } else"),
         ("a sweep puts off the room", "page/bench.stet", " or room.is_called", ""),
     ],
     ("page/room.tests", "even before it has begun"): [

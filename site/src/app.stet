@@ -5,11 +5,11 @@ import ./page/books { Books }
 import ./page/comparison { Comparison }
 import ./page/cupboard
 import ./page/input
-import ./page/measuring
 import ./page/plot { Plot }
 import ./page/room
 import ./page/sight
-import ./page/sweeper { Sweeper }
+import ./page/sweep_controls { SweepControls }
+import ./page/sweep_state
 import ./page/toolbar { Toolbar }
 import ./results { Results }
 import ./rules/cell { Heading }
@@ -28,13 +28,13 @@ claim never uses Slab.trade_with_room except [World.step]
 claim never uses Slab.new except [World.new]
 
 // A row comes only from a sweep that has finished.
-claim never uses Results.add except [measuring.step]
+claim never uses Results.add except [sweep_state.step]
 
 // The lesson's words are true only of its own slab.
 claim never uses input.hand_to_lesson except [bench.start_lesson]
 
-live hint = if measuring.setting is some(setting) {
-  sweeper.caption_for(setting)
+live hint = if sweep_state.setting is some(setting) {
+  sweep_controls.caption_for(setting)
 } else if room.is_at_work {
   "The room is trading heat with the whole slab, to bring every cell back to 1,500."
 } else if bench.reading?.is_overheated() == true and input.in_effect.tool != :ice {
@@ -44,7 +44,7 @@ live hint = if measuring.setting is some(setting) {
 }
 
 // The lesson opens with an empty plot, and its captions are about its own trace.
-live plotted = if input.cue is none { measuring.kept.rows } else { [] }
+live plotted = if input.cue is none { sweep_state.kept.rows } else { [] }
 
 view Page() {
   <main class="dark" on.keydown={toolbar.hear_key(event)}>
@@ -59,7 +59,7 @@ view Page() {
     <aside>
       if bench.reading is some(reading) {
         <Plot points={bench.path.points} now={reading.response} rows={@plotted}/>
-        <Sweeper/>
+        <SweepControls/>
         <Books ledger={reading.ledger} audit={reading.audit} mean_heat={reading.mean_heat()}/>
       }
       <Cupboard/>
@@ -72,7 +72,7 @@ view Page() {
       </p>
     </aside>
     // The slab has this room until there's something to put in it.
-    if measuring.kept.last_number > 0 { <Comparison/> }
+    if sweep_state.kept.last_number > 0 { <Comparison/> }
   </main>
 }
 

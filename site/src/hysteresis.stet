@@ -1,7 +1,8 @@
 // A measured loop, and the figures that are read from it. It's kept in whole cells, so they're
 // exact.
 import ./controls { Coil, strongest_coil }
-import ./readings { Response, rounded }
+import ./readings { Response }
+import ./rounding { rounded }
 
 // Setting 0 is the hold. From there the coil goes down by ones until the turn, and then back up.
 const turn = 2 * strongest_coil

@@ -1,4 +1,5 @@
 // What the instruments beside the bench say about the slab.
+import ./rounding { rounded }
 import ./rules/lattice { site_count }
 import ./rules/slab { Audit, Ledger, Slab }
 
@@ -21,14 +22,6 @@ const loosening_heat = 2700
 pub fn Reading.is_overheated(self) -> Bool { @audit.as_heat > loosening_heat * site_count }
 
 pub fn Reading.mean_heat(self) -> Int { rounded(@audit.as_heat, site_count) }
-
-// The whole number that's nearest to a fraction, with halves rounded up.
-pub fn rounded(over: Int, under: Int) -> Int {
-  require under > 0
-  claim -under < 2 * (result * under - over) <= under
-
-  (2 * over + under).floor_div(2 * under)
-}
 
 fn response_of(slab: Slab) -> Response {
   var field = 0, eastward = 0, southward = 0, count = 0

@@ -26,14 +26,6 @@ expect Reading(slab_of(:flaw, 0)).response == Response { field: 0.0, magnetizati
 expect not Reading(slab_of(:iron, 2700)).is_overheated()
 expect Reading(slab_of(:iron, 2701)).is_overheated()
 
-test rounded {
-  14, 10  => 1
-  15, 10  => 2
-  25, 10  => 3
-  -15, 10 => -1
-  -16, 10 => -2
-}
-
 test "the mean heat is over every cell, and a half is rounded up" {
   (warmer_cells, mean) = each((5119, 1500), (5120, 1501))
   stores: List<Heat> =

@@ -1,7 +1,7 @@
 // Measuring. A sweep works the same coil that a person has, and counts the slab as it goes.
 import ./controls { Coil, Controls }
 import ./hysteresis { Loop, Setting, area_of, coil_at, last_setting }
-import ./readings { rounded }
+import ./rounding { rounded }
 import ./rules/lattice { columns, rows, site_count }
 import ./rules/slab { Ledger, Slab }
 import ./specimens { Specimen }

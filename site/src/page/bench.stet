@@ -7,9 +7,9 @@ import ../sweep { Rig }
 import ../world { World, steps_per_second }
 import ./cupboard
 import ./input
-import ./measuring
 import ./room
 import ./screen
+import ./sweep_state
 
 const step_seconds = 1.0 / F64(steps_per_second)
 const steps_per_reading = 4
@@ -71,8 +71,8 @@ task play {
 // later press ends the sweep.
 fn step(edit rig: Rig) {
   is_busy = input.has_unseen_presses() or room.is_called or rig.world.is_room_at_work()
-  if measuring.is_sweeping and not is_busy {
-    measuring.step(edit rig, input.in_effect)
+  if sweep_state.is_sweeping and not is_busy {
+    sweep_state.step(edit rig, input.in_effect)
   } else {
     rig.step_by_hand(input.for_next_step())
     room.follow(rig.world)

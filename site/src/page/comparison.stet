@@ -3,7 +3,7 @@ import fields
 import icons { Icon }
 import extra/data_table
 import ../results { Ink, Row }
-import ./measuring
+import ./sweep_state
 
 // A row, as it's written.
 data Line {
@@ -68,7 +68,7 @@ pub view Comparison() {
     figure("heat_gained", "Heat gained"),
     data_table.actions_column("Remove", width: 48),
   ]
-  live lines = measuring.kept.rows.map(row => Line(row))
+  live lines = sweep_state.kept.rows.map(row => Line(row))
   live table = data_table.table(@lines, line => "{line.number}", @columns)
 
   <section class="comparison" aria-label="Results">
@@ -83,7 +83,7 @@ pub view Comparison() {
           "actions" => <button
             class="ghost icon small"
             aria-label="Remove row {line.number}"
-            on.click={measuring.remove(line.number)}
+            on.click={sweep_state.remove(line.number)}
           >
             <Icon name={icons.x}/>
           </button>

@@ -5,8 +5,8 @@ import ../controls { Coil, Controls, Tool }
 import ../hysteresis { coil_at }
 import ../lesson
 import ../plane { slab_size }
-import ./measuring
 import ./room
+import ./sweep_state
 
 // There's one tool, so whatever presses first has it, and the rest are ignored until it lets go.
 type Holder = mouse | pen(Int) | finger(Int) | space_bar
@@ -29,7 +29,7 @@ pub live cue = if @lesson_step is some(step) { lesson.cue_at(step) } else { none
 
 // A sweep has only the coil. The person's own is off meanwhile, so that's how the sweep leaves it.
 pub live in_effect = @cue?.controls
-  else Controls { ..@held, coil: measuring.setting.map(setting => coil_at(setting)) else @coil }
+  else Controls { ..@held, coil: sweep_state.setting.map(setting => coil_at(setting)) else @coil }
 
 // A tap can begin and end between two steps, so it's kept until one has seen it.
 var unseen = Deque<Controls>()
@@ -55,7 +55,7 @@ pub fn hear_press(event: PointerEvent) {
 // The world is first shown a step with nothing pressed, or it might take this press for the last.
 fn press(source: Holder) {
   stop_lesson()
-  measuring.stop()
+  sweep_state.stop()
   @holder = source
   @unseen.push_back(Controls { ..@held, is_pressed: false })
   @unseen.push_back(@held)
@@ -138,13 +138,13 @@ pub fn pick_up(tool: Tool) {
 
 pub fn set_coil(coil: Coil) {
   stop_lesson()
-  measuring.stop()
+  sweep_state.stop()
   @coil = coil
 }
 
 pub fn call_room() {
   stop_lesson()
-  measuring.stop()
+  sweep_state.stop()
   room.call()
 }
 
@@ -159,7 +159,7 @@ pub fn hand_to_lesson() {
 pub fn hand_to_sweep() {
   @holder = none
   set_coil(0)
-  measuring.start()
+  sweep_state.start()
 }
 
 pub fn stop_lesson() { @lesson_step = none }

@@ -2,8 +2,8 @@
 import ../readings { Response }
 import ../results { Row }
 import ./input
-import ./measuring
 import ./slider { Slider }
+import ./sweep_state
 
 // The newest part of the path is drawn brighter.
 const fresh_points = 140
@@ -64,7 +64,7 @@ pub view Plot(points: List<Response>, now: Response, rows: List<Row>) {
     // It has to be able to end a sweep that's passing through 0.
     <button
       class="small"
-      disabled={input.in_effect.coil == 0 and not measuring.is_sweeping}
+      disabled={input.in_effect.coil == 0 and not sweep_state.is_sweeping}
       on.click={input.set_coil(0)}
     >
       "Coil off"

@@ -3,7 +3,7 @@ import icons { Icon }
 import ../hysteresis { Setting, is_going_down }
 import ../sweep { Speed }
 import ./input
-import ./measuring
+import ./sweep_state
 
 pub fn caption_for(setting: Setting) -> Str {
   if setting == 0 {
@@ -18,18 +18,20 @@ pub fn caption_for(setting: Setting) -> Str {
 }
 
 // This has its own line, since the caption may have gone to the lesson that ended the sweep.
-live outcome = match measuring.status {
+live outcome = match sweep_state.status {
   :unused => "Measure swings the coil for you, and keeps the loop."
-  :starting if measuring.is_waiting => "The sweep will start when the room has finished."
+  :starting if sweep_state.is_waiting => "The sweep will start when the room has finished."
   :starting | :at(_) => "Touching the slab or the coil will end the sweep."
   :stopped => "The sweep was stopped, and nothing was kept."
-  :finished => "The sweep finished, as row {measuring.kept.last_number}."
+  :finished => "The sweep finished, as row {sweep_state.kept.last_number}."
 }
 
-pub view Sweeper() {
+pub view SweepControls() {
   <section class="sweeper">
-    <button on.click={if measuring.is_sweeping { measuring.stop() } else { input.hand_to_sweep() }}>
-      if measuring.is_sweeping {
+    <button
+      on.click={if sweep_state.is_sweeping { sweep_state.stop() } else { input.hand_to_sweep() }}
+    >
+      if sweep_state.is_sweeping {
         <Icon name={icons.square}/>"Stop measuring"
       } else {
         <Icon name={icons.ruler}/>"Measure"
@@ -41,14 +43,14 @@ pub view Sweeper() {
           <input
             type="radio"
             name="speed"
-            checked={speed == measuring.speed}
-            disabled={measuring.is_sweeping}
-            on.change={measuring.set_speed(speed)}
+            checked={speed == sweep_state.speed}
+            disabled={sweep_state.is_sweeping}
+            on.change={sweep_state.set_speed(speed)}
           />
           {speed.label}
         </label>
       }
     </fieldset>
-    <p role="status" class.stopped={measuring.status == :stopped}>{@outcome}</p>
+    <p role="status" class.stopped={sweep_state.status == :stopped}>{@outcome}</p>
   </section>
 }

@@ -1,4 +1,4 @@
-// What the page knows of the sweep, and the results that it keeps.
+// How far the sweep has got, and the results that the page keeps. ../sweep.stet does the measuring.
 import ../controls { Controls }
 import ../hysteresis { Setting }
 import ../results { Results }
