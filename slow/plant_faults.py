@@ -14,6 +14,11 @@ import tempfile
 CANCEL_AND_LEAVE = """on.pointercancel={input.hear_release(event)}
       on.pointerleave={input.hear_leave(event)}"""
 
+
+def spare_sweep(deed):
+    return f"interrupt()\n  {deed}", f"stop_lesson()\n  {deed}"
+
+
 # Under each test (its file, and words of its title) are the faults that it has to catch: a name,
 # the file, the text that's there, and the text to put in its place.
 FAULTS = {
@@ -72,35 +77,35 @@ FAULTS = {
     ],
     ("lesson.tests", "step for step"): [
         ("the lesson's slab varies", "page/cupboard.stet", "lesson.seed)", "@last_own_seed)"),
-        ("a late tap spoils the lesson", "page/bench.stet", "input.forget_unseen_presses()", ""),
+        ("a late tap spoils the lesson", "page/turns.stet", "hand.forget_unseen_presses()", ""),
     ],
     ("page/input.tests", "neither hovering"): [
         ("any button presses", "page/input.stet", "event.button != 0", "event.button < 0"),
-        ("hovering presses", "page/input.stet", "@holder is not none,", "true,"),
+        ("hovering presses", "page/hand.stet", "@holder is not none,", "true,"),
     ],
     ("page/input.tests", "however it's let go"): [
         ("a lift isn't heard", "page/bench.stet", "on.pointerup={input.hear_release(event)}", ""),
         ("a cancel isn't heard", "page/bench.stet", CANCEL_AND_LEAVE, ""),
-        ("a tap is never used up", "page/input.stet", "@unseen.pop_front()", "@unseen.last()"),
+        ("a tap is never used up", "page/hand.stet", "@unseen.pop_front()", "@unseen.last()"),
     ],
     ("page/sweep_controls.tests", "each interruption"): [
-        ("a sweep ignores a press", "page/input.stet", "sweep_state.stop()\n  @holder", "@holder"),
-        ("a sweep ignores the room", "page/input.stet", "sweep_state.stop()\n  room", "room"),
-        ("a sweep ignores the slider", "page/input.stet", "sweep_state.stop()\n  @coil", "@coil"),
-        ("a sweep restores the coil", "page/input.stet", "  set_coil(0)", "  stop_lesson()"),
+        ("a sweep ignores a press", "page/turns.stet", *spare_sweep("hand.press")),
+        ("a sweep ignores the room", "page/turns.stet", *spare_sweep("room.call")),
+        ("a sweep ignores the slider", "page/turns.stet", *spare_sweep("hand.set_coil")),
+        ("a sweep restores the coil", "page/turns.stet", "hand.set_coil(0)\n  sweep_", "sweep_"),
     ],
     ("page/sweep_controls.tests", "stays let go"): [
-        ("a sweep keeps a tool held", "page/input.stet", "@holder = none\n  set_coil", "set_coil"),
+        ("a sweep keeps a tool held", "page/turns.stet", "hand.let_go()", ""),
     ],
     ("page/sweep_controls.tests", "just before a sweep"): [
-        ("a sweep puts off a tap", "page/bench.stet", "input.has_unseen_presses() or ", ""),
+        ("a sweep puts off a tap", "page/turns.stet", " and not hand.has_unseen_presses()", ""),
     ],
     ("page/sweep_controls.tests", "waits for the room"): [
-        ("the coil is on for the room", "page/sweep_state.stet", "{ none } else", "{ 0 } else"),
-        ("a sweep puts off the room", "page/bench.stet", " or room.is_called", ""),
+        ("the coil is on for the room", "page/turns.stet", "@sweep_setting.map", "sweep_state.setting.map"),
+        ("a sweep puts off the room", "page/room.stet", "@is_called or @is_trading", "@is_trading"),
     ],
     ("page/room.tests", "even before it has begun"): [
-        ("the room follows a new slab", "page/bench.stet", "room.forget()", "_ = room.is_called"),
+        ("the room follows a new slab", "page/turns.stet", "room.forget()", ""),
     ],
     ("page/slider.tests", "a swipe is no tap"): [
         ("a joining finger sets the coil", "page/slider.stet", "on.touchstart={hear_touch()}", ""),

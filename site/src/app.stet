@@ -4,13 +4,15 @@ import ./page/bench { Bench }
 import ./page/books { Books }
 import ./page/comparison { Comparison }
 import ./page/cupboard
-import ./page/input
+import ./page/hand
+import ./page/lesson_clock
 import ./page/plot { Plot }
 import ./page/room
 import ./page/sight
 import ./page/sweep_controls { SweepControls }
 import ./page/sweep_state
 import ./page/toolbar { Toolbar }
+import ./page/turns
 import ./results { Results }
 import ./rules/cell { Heading }
 import ./rules/slab { Slab }
@@ -31,20 +33,27 @@ claim never uses Slab.new except [World.new]
 claim never uses Results.add except [sweep_state.step]
 
 // The lesson's words are true only of its own slab.
-claim never uses input.hand_to_lesson except [bench.start_lesson]
+claim never uses lesson_clock.start except [turns.start_lesson]
 
-live hint = if sweep_state.setting is some(setting) {
+// Only turns.stet decides what interrupts what.
+claim never uses lesson_clock.stop except [turns.stop_lesson]
+claim never uses sweep_state.start except [turns.start_sweep]
+claim never uses sweep_state.stop except [turns.stop_sweep]
+claim never uses room.call except [turns.call_room]
+claim never uses hand.press except [turns.press]
+
+live hint = if turns.sweep_setting is some(setting) {
   sweep_controls.caption_for(setting)
 } else if room.is_at_work {
   "The room is trading heat with the whole slab, to bring every cell back to 1,500."
-} else if bench.reading?.is_overheated() == true and input.in_effect.tool != :ice {
+} else if bench.reading?.is_overheated() == true and turns.in_effect.tool != :ice {
   "The slab is hot, and easier to demagnetize. Press Room heat, ice it, or take a fresh one."
 } else {
-  toolbar.hint_for(input.in_effect.tool)
+  toolbar.hint_for(turns.in_effect.tool)
 }
 
 // The lesson opens with an empty plot, and its captions are about its own trace.
-live plotted = if input.cue is none { sweep_state.kept.rows } else { [] }
+live plotted = if lesson_clock.cue is none { sweep_state.kept.rows } else { [] }
 
 view Page() {
   <main class="dark" on.keydown={toolbar.hear_key(event)}>
@@ -54,7 +63,7 @@ view Page() {
         <Key/>
       </header>
       <Bench/>
-      <Toolbar caption={input.cue?.caption else @hint}/>
+      <Toolbar caption={lesson_clock.cue?.caption else @hint}/>
     </div>
     <aside>
       if bench.reading is some(reading) {
@@ -88,12 +97,15 @@ view Key() {
 
 view LessonButton() {
   fn start() {
-    bench.start_lesson()
+    turns.start_lesson()
     sight.show_slab_and_caption()
   }
 
-  <button class="primary" on.click={if input.cue is none { start() } else { input.stop_lesson() }}>
-    if input.cue is none {
+  <button
+    class="primary"
+    on.click={if lesson_clock.cue is none { start() } else { turns.stop_lesson() }}
+  >
+    if lesson_clock.cue is none {
       <Icon name={icons.play}/>"Show me"
     } else {
       <Icon name={icons.square}/>"Stop"
@@ -109,7 +121,7 @@ view Cupboard() {
         <button
           class="small"
           aria-pressed={specimen == cupboard.specimen}
-          on.click={bench.fetch(specimen)}
+          on.click={turns.take_fresh_slab(specimen)}
         >
           {specimen.label}
         </button>

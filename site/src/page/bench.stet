@@ -2,14 +2,12 @@
 import browser
 import ../history { History }
 import ../readings { Reading }
-import ../specimens { Specimen }
 import ../sweep { Rig }
 import ../world { World, steps_per_second }
 import ./cupboard
 import ./input
-import ./room
 import ./screen
-import ./sweep_state
+import ./turns
 
 const step_seconds = 1.0 / F64(steps_per_second)
 const steps_per_reading = 4
@@ -24,23 +22,6 @@ const most_unspent = 4.0 * step_seconds + slack
 pub var reading: Reading? = none
 pub var path = History()
 var canvas: HTMLCanvasElement? = none
-
-pub fn fetch(wanted: Specimen) {
-  clear_for_fresh_slab()
-  cupboard.take_next(wanted)
-}
-
-pub fn start_lesson() {
-  clear_for_fresh_slab()
-  cupboard.take_lessons_slab()
-  input.hand_to_lesson()
-}
-
-fn clear_for_fresh_slab() {
-  input.set_coil(0)
-  input.forget_unseen_presses()
-  room.forget()
-}
 
 task play {
   run while @canvas is some(canvas)
@@ -58,24 +39,12 @@ task play {
 
     unspent = min(unspent + seconds, most_unspent)
     while unspent >= step_seconds {
-      step(edit rig)
+      turns.step(edit rig)
       if rig.world.steps % steps_per_reading == 0 { take_reading(rig.world) }
       unspent -= step_seconds
     }
 
     screen.draw(canvas, rig.world, F32(seconds))
-  }
-}
-
-// A tap that came just before "Measure" reaches the slab first, and the room finishes its work. Any
-// later press ends the sweep.
-fn step(edit rig: Rig) {
-  is_busy = input.has_unseen_presses() or room.is_called or rig.world.is_room_at_work()
-  if sweep_state.is_sweeping and not is_busy {
-    sweep_state.step(edit rig, input.in_effect)
-  } else {
-    rig.step_by_hand(input.for_next_step())
-    room.follow(rig.world)
   }
 }
 

@@ -1,9 +1,9 @@
 // Magnetization against field. A slab that remembers comes back by a different path, in a loop.
 import ../readings { Response }
 import ../results { Row }
-import ./input
 import ./slider { Slider }
 import ./sweep_state
+import ./turns
 
 // The newest part of the path is drawn brighter.
 const fresh_points = 140
@@ -64,8 +64,8 @@ pub view Plot(points: List<Response>, now: Response, rows: List<Row>) {
     // It has to be able to end a sweep that's passing through 0.
     <button
       class="small"
-      disabled={input.in_effect.coil == 0 and not sweep_state.is_sweeping}
-      on.click={input.set_coil(0)}
+      disabled={turns.in_effect.coil == 0 and not sweep_state.is_sweeping}
+      on.click={turns.set_coil(0)}
     >
       "Coil off"
     </button>

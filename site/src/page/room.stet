@@ -1,17 +1,23 @@
 // What the page knows of the room's work. The world counts the five seconds.
 import ../world { World }
 
-// The room is `called` until the world takes its next step.
-type Status = idle | called | trading
-var status = Status.idle
+var is_called = false
+var is_trading = false
 
-pub live is_called = @status == :called
-pub live is_at_work = @status != :idle
+pub live is_at_work = @is_called or @is_trading
 
-pub fn call() { @status = :called }
+pub fn call() { @is_called = true }
 
-pub fn forget() { @status = :idle }
+// A call is kept until the world's next step takes it.
+pub fn take_call() -> Bool {
+  was_called = @is_called
+  @is_called = false
+  was_called
+}
 
-pub fn follow(world: World) {
-  @status = if world.is_room_at_work() { :trading } else { :idle }
+pub fn follow(world: World) { @is_trading = world.is_room_at_work() }
+
+pub fn forget() {
+  @is_called = false
+  @is_trading = false
 }

@@ -1,7 +1,7 @@
 // The coil's slider. A browser moves one as soon as a finger lands on it, though that finger may be
 // about to scroll the page. So the coil waits until the finger has shown what it means.
 import ../controls { Coil, strongest_coil }
-import ./input
+import ./turns
 
 // A finger that has `landed` could still tap, drag or scroll. `tapped` is what its tap would set.
 type Gesture = setting | landed(Landing) | scrolling
@@ -33,7 +33,7 @@ fn hear_move(event: PointerEvent) {
 
 fn hear_value(coil: Coil) {
   if @gesture is :setting {
-    input.set_coil(coil)
+    turns.set_coil(coil)
     return
   }
 
@@ -44,7 +44,7 @@ fn hear_value(coil: Coil) {
 }
 
 fn hear_release() {
-  if @gesture is :landed(Landing { tapped: some(coil), .. }) { input.set_coil(coil) }
+  if @gesture is :landed(Landing { tapped: some(coil), .. }) { turns.set_coil(coil) }
   @gesture = :setting
 }
 
@@ -61,7 +61,7 @@ pub view Slider() {
     aria-label="Coil"
     min={-strongest_coil}
     max={strongest_coil}
-    value={input.in_effect.coil}
+    value={turns.in_effect.coil}
     on.input={hear_value(value)}
     on.pointerdown={hear_press(event)}
     on.pointermove={hear_move(event)}

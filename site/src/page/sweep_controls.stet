@@ -2,8 +2,8 @@
 import icons { Icon }
 import ../hysteresis { Setting, is_going_down }
 import ../sweep { Speed }
-import ./input
 import ./sweep_state
+import ./turns
 
 pub fn caption_for(setting: Setting) -> Str {
   if setting == 0 {
@@ -20,7 +20,7 @@ pub fn caption_for(setting: Setting) -> Str {
 // This has its own line, since the caption may have gone to the lesson that ended the sweep.
 live outcome = match sweep_state.status {
   :unused => "Measure swings the coil for you, and keeps the loop."
-  :starting if sweep_state.is_waiting => "The sweep will start when the room has finished."
+  :starting if turns.is_sweep_waiting => "The sweep will start when the room has finished."
   :starting | :at(_) => "Touching the slab or the coil will end the sweep."
   :stopped => "The sweep was stopped, and nothing was kept."
   :finished => "The sweep finished, as row {sweep_state.kept.last_number}."
@@ -29,7 +29,7 @@ live outcome = match sweep_state.status {
 pub view SweepControls() {
   <section class="sweeper">
     <button
-      on.click={if sweep_state.is_sweeping { sweep_state.stop() } else { input.hand_to_sweep() }}
+      on.click={if sweep_state.is_sweeping { turns.stop_sweep() } else { turns.start_sweep() }}
     >
       if sweep_state.is_sweeping {
         <Icon name={icons.square}/>"Stop measuring"

@@ -3,7 +3,6 @@ import ../controls { Controls }
 import ../hysteresis { Setting }
 import ../results { Results }
 import ../sweep { Rig, Speed }
-import ./room
 
 // A sweep is `starting` until it takes its first step.
 pub type Status = unused | starting | at(Setting) | stopped | finished
@@ -12,16 +11,13 @@ pub var status = Status.unused
 pub var speed = Speed.slow
 pub var kept = Results()
 
-// A sweep doesn't take the coil until the room has finished, so its hold is as long as any other's.
-pub live is_waiting = @status == :starting and room.is_at_work
-
 pub live setting: Setting? = match @status {
-  :starting => if @is_waiting { none } else { 0 }
+  :starting => 0
   :at(reached) => reached
   :unused | :stopped | :finished => none
 }
 
-pub live is_sweeping = @is_waiting or @setting is not none
+pub live is_sweeping = @setting is not none
 
 pub fn set_speed(speed: Speed) { @speed = speed }
 

@@ -3,8 +3,8 @@ import icons { Drawing, Icon }
 import widgets/shortcuts { Command, Listener }
 import widgets/tooltips { Tooltips }
 import ../controls { Tool }
-import ./input
 import ./room
+import ./turns
 
 var listener = Listener()
 live commands = Tool.all.map(tool => Command { id: tool, label: tool.label, keys: key_for(tool) })
@@ -12,7 +12,7 @@ live commands = Tool.all.map(tool => Command { id: tool, label: tool.label, keys
 fn key_for(tool: Tool) -> Text { "{Int(tool) + 1}" }
 
 pub fn hear_key(event: KeyEvent) {
-  if @listener.press(event, @commands) is some(tool) { input.pick_up(tool) }
+  if @listener.press(event, @commands) is some(tool) { turns.pick_up(tool) }
 }
 
 table icon_for(tool: Tool) -> Drawing {
@@ -37,10 +37,10 @@ pub view Toolbar(caption: Str) {
     <div class="segmented" role="group" aria-label="Tools">
       for tool in Tool.all {
         <button
-          aria-pressed={tool == input.in_effect.tool}
+          aria-pressed={tool == turns.in_effect.tool}
           data-tip={tool.label}
           data-tip-keys={key_for(tool)}
-          on.click={input.pick_up(tool)}
+          on.click={turns.pick_up(tool)}
         >
           <Icon name={icon_for(tool)}/>{tool.label}
         </button>
@@ -50,8 +50,8 @@ pub view Toolbar(caption: Str) {
     <button
       class="room"
       aria-pressed={room.is_at_work}
-      on.click={input.call_room()}
-      on.pointerup={if event.touch { input.call_room() }}
+      on.click={turns.call_room()}
+      on.pointerup={if event.touch { turns.call_room() }}
     >
       <Icon name={icons.thermometer}/>"Room heat"
     </button>
