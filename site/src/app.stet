@@ -42,16 +42,6 @@ claim never uses sweep_state.stop except [turns.stop_sweep]
 claim never uses room.call except [turns.call_room]
 claim never uses hand.press except [turns.press]
 
-live hint = if turns.sweep_setting is some(setting) {
-  sweep_controls.caption_for(setting)
-} else if room.is_at_work {
-  "The room is trading heat with the whole slab, to bring every cell back to 1,500."
-} else if bench.reading?.is_overheated() == true and turns.in_effect.tool != :ice {
-  "The slab is hot, and easier to demagnetize. Press Room heat, ice it, or take a fresh one."
-} else {
-  toolbar.hint_for(turns.in_effect.tool)
-}
-
 // The lesson opens with an empty plot, and its captions are about its own trace.
 live plotted = if lesson_clock.cue is none { sweep_state.kept.rows } else { [] }
 
@@ -63,7 +53,7 @@ view Page() {
         <Key/>
       </header>
       <Bench/>
-      <Toolbar caption={lesson_clock.cue?.caption else @hint}/>
+      <Toolbar/>
     </div>
     <aside>
       if bench.reading is some(reading) {

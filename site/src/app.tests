@@ -1,6 +1,6 @@
 import codec
 import shading { Vec2, vec2 }
-import test_tabs { css, open_tab, wait }
+import test_tabs { open_tab, wait }
 import ./helpers/doing { pick, press_at, stroke }
 import ./helpers/looking {
   brightness, color_at, colors_along, count_of, hue_at, hue_for, hue_of, look, point_at,
@@ -63,11 +63,6 @@ test "the picture comes back after the GPU is lost" {
   look(tab)
   expect hue_at(tab, find_patch(1.5, cell => cell.matter == :flaw)) == :gray
   expect colors_along(tab, vec2(10, 2), vec2(120, 2), 10).any(color => hue_of(color) == :green)
-}
-
-test "the magnet's hint says to drag slowly" {
-  tab = open_tab("/")
-  expect tab.has_text(css("footer p"), "Drag slowly")
 }
 
 test "without a GPU, the page says what it needs" {

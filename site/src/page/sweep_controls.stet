@@ -1,21 +1,8 @@
 // The sweep's controls, and what the page says of it.
 import icons { Icon }
-import ../hysteresis { Setting, is_going_down }
 import ../sweep { Speed }
 import ./sweep_state
 import ./turns
-
-pub fn caption_for(setting: Setting) -> Str {
-  if setting == 0 {
-    return "Measuring. First the coil holds at 40, to pull the cells east."
-  }
-
-  if is_going_down(setting) {
-    return "Measuring. The coil steps down to -40, to pull them west."
-  }
-
-  "Measuring. The coil steps back up to 40, to close the loop."
-}
 
 // This has its own line, since the caption may have gone to the lesson that ended the sweep.
 live outcome = match sweep_state.status {

@@ -1,8 +1,9 @@
-// The tools, and a line that says what to do with the one in hand.
+// The tools and "Room heat", with the caption above them.
 import icons { Drawing, Icon }
 import widgets/shortcuts { Command, Listener }
 import widgets/tooltips { Tooltips }
 import ../controls { Tool }
+import ./caption
 import ./room
 import ./turns
 
@@ -23,17 +24,9 @@ table icon_for(tool: Tool) -> Drawing {
   :ice    => icons.snowflake
 }
 
-pub table hint_for(tool: Tool) -> Str {
-  :magnet => "Drag slowly across the slab. Its tiny magnets turn the way you stroke, and give off heat."
-  :flaws  => "Hold to sprinkle flaws. A wall costs nothing inside one, so it snags there."
-  :mend   => "Rub out the flaws that hold a wall, and watch it jump."
-  :flame  => "Hold to add heat. Iron that's hot enough forgets which way it pointed."
-  :ice    => "Hold to take heat away. Cold cells can't pay to flip, so their walls freeze."
-}
-
-pub view Toolbar(caption: Str) {
+pub view Toolbar() {
   <footer>
-    <p id="caption" role="status">{caption}</p>
+    <p id="caption" role="status">{caption.words}</p>
     <div class="segmented" role="group" aria-label="Tools">
       for tool in Tool.all {
         <button

@@ -1,11 +1,15 @@
-// What the caption says of a slab that's hot.
-import test_tabs { BrowserTab, css, wait }
+import test_tabs { BrowserTab, css, open_tab, wait }
 import ../helpers/doing { flame_up_to, measure_quickly, pick }
 import ../helpers/opening { open_page }
 import ../helpers/reading { caption_of, mean_heat, number_in }
 import ../specimens { Specimen }
 
 with test_tabs
+
+test "the magnet's hint says to drag slowly" {
+  tab = open_tab("/")
+  expect caption_of(tab).starts_with("Drag slowly")
+}
 
 fn swing_until_hot(tab: BrowserTab) {
   var coil = -40
@@ -28,29 +32,25 @@ test "steel that the coil has warmed past 2,700 is said to be easier to demagnet
   expect caption_of(tab).starts_with("Hold to take heat away.")
 }
 
-// Measures the slab, and returns the figure in that column of its row.
-fn measure(tab: BrowserTab, column: Str) -> F64 {
+fn measure_coercive_field(tab: BrowserTab) -> F64 {
   measure_quickly(tab)
-  cell = tab.texts(css(`.comparison [data-label="` + column + `"]`)).last() else panic("no row")
+  cell = tab.texts(css(`.comparison [data-label="Coercive field"]`)).last() else panic("no row")
   number_in(cell)
 }
 
 // The slab is about as cool as it can be for the caption to show, so a hotter one does better
 // still.
-test "whichever figure the caption says that heat lowers, it has fallen by a fifth" {
+test "a slab that's said to be easier to demagnetize has lost a fifth of its coercive field" {
   set_time_limit(15m)
   specimen = each(Specimen.all)
   tab = open_page()
   tab.click(specimen.label)
   swing_until_hot(tab)
-  caption = caption_of(tab)
-  (_, column) = [("remember", "Remanence"), ("demagnetize", "Coercive field")].first_where(
-    ((word, _)) => caption.contains(word)
-  ) else panic("no figure would bear out these words")
-  when_hot = measure(tab, column)
+  expect caption_of(tab).contains("easier to demagnetize")
+  when_hot = measure_coercive_field(tab)
   tab.click("Room heat")
   wait(5100ms)
-  expect when_hot < measure(tab, column) * 0.8
+  expect when_hot < measure_coercive_field(tab) * 0.8
 }
 
 test "a sweep and the room each have the caption before a hot slab does" {
