@@ -1,11 +1,12 @@
 import codec
 import shading { Vec2, vec2 }
-import test_tabs { open_tab, wait }
+import test_tabs { css, open_tab, wait }
 import ./helpers/doing { pick, press_at, stroke }
 import ./helpers/looking {
   brightness, color_at, colors_along, count_of, hue_at, hue_for, hue_of, look, point_at,
 }
-import ./helpers/opening { open_with_gpu }
+import ./helpers/opening { open_page, open_with_gpu }
+import ./helpers/reading { found, put_in }
 import ./plane { center_of, sites_within }
 import ./rules/cell { Cell, Heading }
 import ./specimens { Specimen }
@@ -148,4 +149,29 @@ test "the arrow keys carry a tool from the slab's middle, and no farther than it
 
   // The top of its ring is on the bare bench.
   expect hue_at(tab, vec2(94, -2)) == :ember and hue_at(tab, vec2(94, -4)) != :ember
+}
+
+// A person's pauses change the figures a little, so README.md gives them roughly.
+test "the example in README.md goes as it says" {
+  set_time_limit(15m)
+  tab = open_page()
+  wait(1s)
+  stroke(tab, vec2(10, 40), vec2(118, 40))
+  wait(200ms)
+  tab.pointer_up()
+  wait(1s)
+  given = put_in(tab)
+  expect given.at_first == 15_600_900 and 150_000 <= given.magnets <= 250_000
+  expect found(tab).total == given.at_first + given.magnets and given.total == found(tab).total
+  for label in ["Pure iron", "Hard steel"] {
+    tab.click(label)
+    wait(2s)
+    tab.click("Measure")
+    wait(35_200ms)
+  }
+
+  expect tab.texts(css(".comparison tbody tr")) == [
+    "1 Pure iron Slow 0% 1,562 97% 9.0 335,247 334,527",
+    "2 Hard steel Slow 23% 1,546 87% 23.0 605,414 605,114",
+  ]
 }

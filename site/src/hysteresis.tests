@@ -55,7 +55,7 @@ test "a loop's points go from 40 down to -40 and back" {
   ]
 }
 
-// The owner's words, with the readings as fractions and looked up by coil.
+// README.md's words, with the readings as fractions and looked up by coil.
 fn plain_reversal(down: Map<Int, F64>, up: Map<Int, F64>) -> (F64, F64)? {
   var downward: Int? = none, upward: Int? = none
   for coil in reverse -40..40 {

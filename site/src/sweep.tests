@@ -48,7 +48,7 @@ fn count_iron(world: World, heading: Heading) -> Int {
 
 fn count_lead(world: World) -> Int { count_iron(world, :east) - count_iron(world, :west) }
 
-// The owner's words, carried out by a person with a very steady hand.
+// README.md's words, carried out by a person with a very steady hand.
 fn measure_by_hand(edit world: World, specimen: Specimen, speed: Speed) -> Measurement {
   for _ in 0..180 { world.step(Controls { coil: 40 }) }
   began = copy world.slab
