@@ -17,7 +17,8 @@ with test_tabs
 const one_frame = 17ms
 
 // Takes a fresh slab, and expects it after each wait to look as it does on a page that has never
-// drawn another. Returns the pictures. How a slab is cut depends on how many were taken before it.
+// drawn another. Returns the pictures. That page has to be new each time, or a leftover that both
+// kept would go unseen, and it has to take as many slabs to have the same one cut.
 fn expect_plain_slab(
   tab: BrowserTab,
   wanted: Specimen,
